@@ -1,0 +1,87 @@
+// Times as a log writes them, and as the packet prints them.
+import time
+
+pub const day = 86_400
+pub const noon = 43_200
+
+// Seconds since midnight, by the clock on the wall.
+pub type DaySecond = Int where 0 <= it < day
+
+// A time as it was written. `offset` is in minutes east of UTC.
+pub data Stamp { date: time.Date?, second: DaySecond, offset: time.Offset? }
+
+// Reads 23:52, 23:52:10, either of those after a date, or an RFC 3339 timestamp.
+pub fn Stamp.parse(text: Str) -> Stamp? {
+  if day_second(text) is some(second) { return Stamp { date: none, second, offset: none } }
+
+  (date_text, after) = if text.has('T') { text.cut('T') } else { text.cut(' ') }
+  date = try time.Date.parse(date_text)
+  rest = try after
+  if day_second(rest) is some(second) { return Stamp { date, second, offset: none } }
+
+  zone_at = try rest.bytes.find_where(byte => byte is 'Z' | '+' | '-')
+  second = try day_second(rest[..zone_at])
+  Stamp { date, second, offset: try parse_offset(rest[zone_at..]) }
+}
+
+fn day_second(text: Str) -> DaySecond? {
+  padded = if text.get(1) == ':' { "0{text}" } else { "{text}" }
+  (try time.TimeOfDay.parse(padded)).ms_since_midnight() / 1000
+}
+
+fn parse_offset(text: Str) -> time.Offset? {
+  (_, offset) = time.Timestamp.parse_zoned("2000-01-01T00:00:00{text}") catch _ { return none }
+  offset
+}
+
+// Only stamps of the same form can be put in order.
+pub fn Stamp.has_form_of(self, other: Stamp) -> Bool {
+  (@date is none) == (other.date is none) and (@offset is none) == (other.offset is none)
+}
+
+// A key that sorts stamps of one form. Those with no date are counted from `opening`.
+pub fn Stamp.order(self, opening: DaySecond) -> Int {
+  date = @date else return (@second - opening).floor_mod(day)
+  date.day_number() * day + @second - (@offset else 0) * 60
+}
+
+// Returns the time that ends the longest lull, which is when a log with no dates must have begun.
+pub fn opening_time(seconds: [DaySecond]) -> DaySecond {
+  in_order = seconds.sorted()
+  var opening: DaySecond = in_order.first() else return 0
+  var longest = opening + day - in_order[in_order.size - 1]
+  for at in 1..in_order.size {
+    lull = in_order[at] - in_order[at - 1]
+    if lull > longest {
+      longest = lull
+      opening = in_order[at]
+    }
+  }
+
+  opening
+}
+
+// As in 11:52.
+pub fn Stamp.dial(self) -> Text {
+  "{(@second / 3600 + 11) % 12 + 1}:{(@second / 60 % 60).zero_pad(2)}"
+}
+
+// As in 11:52 p.m.
+pub fn Stamp.spoken(self) -> Text { "{@dial()} {if @second < noon { "a.m." } else { "p.m." }}" }
+
+// As in 31 December 2026.
+pub fn spoken_date(date: time.Date) -> Text {
+  "{date.day} {time.month_names[date.month - 1]} {date.year}"
+}
+
+// As in 1 hour 5 seconds. Nothing is rounded.
+pub fn spoken_length(seconds: Size) -> Text {
+  var parts = List<Text>()
+  if seconds >= 3600 { parts.push((seconds / 3600).with_noun("hour", "hours")) }
+  if seconds / 60 % 60 > 0 {
+    parts.push((seconds / 60 % 60).with_noun("minute", "minutes"))
+  }
+
+  if seconds % 60 > 0 or seconds == 0 { parts.push((seconds % 60).with_noun("second", "seconds")) }
+  parts.join(" ")
+}

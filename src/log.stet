@@ -1,0 +1,118 @@
+// A night's calls, and how they're read from CSV.
+import csv
+import unicode
+import ./clock { Stamp }
+
+// A position in `Log.names`.
+pub type Person = Size
+
+// `seconds` is the length of the conversation, if there was one and the log gives it.
+pub data Call { at: Stamp, caller: Person, callee: Person, is_answered: Bool, seconds: Size? }
+
+// The calls are in the order in which they were plugged. Elsewhere a call is known by its position.
+pub data Log { names: List<Text>, calls: List<Call> }
+
+pub data BadLog { line: Int, problem: Text }
+
+table Column | alias: Str {
+  time       | "when"
+  caller     | "from"
+  callee     | "to"
+  seconds    | "duration"
+  answered   | "connected"
+}
+
+fn column_name(heading: Str) -> Text {
+  name = heading.trim().lower_ascii()
+  if Column.all.first_where(column => column.alias == name) is some(column) {
+    return "{column.name}"
+  }
+
+  name
+}
+
+// The people met so far. The first spelling of a name is the one that's printed.
+type Directory { names: List<Text> = [], people: Map<Text, Person> = Map() }
+
+fn Directory.look_up(edit self, name: Str) -> Person {
+  person = @people.get_or_insert(unicode.name_key(name), @names.size)
+  if person == @names.size { @names.push(name) }
+  person
+}
+
+fn cell(row: csv.Reader, column: Column) -> Str? { row.get(column.name).map(text => text.trim()) }
+
+fn required_cell(row: csv.Reader, column: Column) -> Str {
+  cell(row, column) else panic("the heading was checked")
+}
+
+fn bad_cell(row: csv.Reader, column: Column, expected: Str) -> BadLog {
+  BadLog { line: row.line, problem: "the {column.name} column needs {expected}" }
+}
+
+fn read_name(row: csv.Reader, column: Column) -> Text {
+  name = unicode.words(required_cell(row, column)).join(" ")
+  if unicode.display_width(name) == 0 or name.char_list().any(c => c.is_unsafe_to_print()) {
+    fail bad_cell(row, column, "a name that can be printed")
+  }
+
+  name
+}
+
+fn read_seconds(row: csv.Reader) -> Size? {
+  text = try cell(row, :seconds)
+  if text.is_empty() { return none }
+  number = text.to_int() else fail bad_cell(row, :seconds, "a whole number")
+  seconds = Size.of(number) else fail bad_cell(row, :seconds, "a length that a call could have")
+  seconds
+}
+
+fn read_is_answered(row: csv.Reader, seconds: Size?) -> Bool {
+  answer = cell(row, :answered) else return cell(row, :seconds) is none or (seconds else 0) > 0
+  match answer.lower_ascii() {
+    "yes" | "true" | "1" => true
+    "no" | "false" | "0" => false
+    else => fail bad_cell(row, :answered, "yes or no")
+  }
+}
+
+fn read_call(row: csv.Reader, edit directory: Directory) -> Call {
+  at = Stamp.parse(required_cell(row, :time))
+    else fail bad_cell(row, :time, "a time such as 23:52 or 2026-12-31 23:52:10")
+  caller = directory.look_up(read_name(row, :caller))
+  callee = directory.look_up(read_name(row, :callee))
+  seconds = read_seconds(row)
+  is_answered = read_is_answered(row, seconds)
+  Call { at, caller, callee, is_answered, seconds: if is_answered { seconds } else { none } }
+}
+
+fn read_rows(text: Str) -> Log {
+  var row = csv.named_reader(text, csv.guess_separator(text))
+  row.rename_columns(column_name)
+  if not ["time", "caller", "callee"].all(name => row.names.has(name)) {
+    fail BadLog { line: 1, problem: "expected the headings time, caller and callee" }
+  }
+
+  var directory = Directory {}, calls = List<Call>()
+  while row.next() {
+    call = read_call(row, edit directory)
+    if calls.first() is some(first) and not call.at.has_form_of(first.at) {
+      fail bad_cell(row, :time, "a date and a zone on every row or on none")
+    }
+
+    calls.push(call)
+  }
+
+  Log { names: directory.names, calls }
+}
+
+pub fn read(text: Str) -> Log {
+  var log = read_rows(text) catch csv.ParseError(e) {
+    fail BadLog { line: e.line, problem: "{e.kind.message()}" }
+  }
+
+  // The sort is stable, so calls at the same time keep the order of their rows.
+  opening = clock.opening_time(log.calls.map(call => call.at.second))
+  log.calls.sort_by_int(call => call.at.order(opening))
+  log
+}

@@ -1,0 +1,56 @@
+fn callers(text: Str) -> Text {
+  log = read(text)
+  log.calls.map(call => log.names[call.caller]).join(" ")
+}
+
+test "calls are put in order across midnight, and ties keep their rows' order" {
+  expect callers("time,caller,callee\n00:05,C,A\n23:50,B,A\n23:50,A,B\n") == "B A C"
+  expect callers("time,caller,callee\n2027-01-02 00:05,C,A\n2027-01-01 00:10,B,A\n") == "B C"
+}
+
+test "headings may be in any order and case, with others among them" {
+  expect callers("To;Note;WHEN; From\nB;hello;23:50;A\n") == "A"
+}
+
+test "one person may be spelled in several ways" {
+  log = read("time,caller,callee\n23:50,Aunt Zoë,Bo\n23:51, bo ,AUNT  ZOË\n")
+  expect log.names == ["Aunt Zoë", "Bo"]
+}
+
+fn outcomes(text: Str) -> List<(Bool, Size?)> {
+  read(text).calls.map(call => (call.is_answered, call.seconds))
+}
+
+test "whether a call was answered" {
+  expect outcomes("time,from,to\n23:50,A,B\n") == [(true, none)]
+  expect outcomes("time,from,to,seconds\n23:50,A,B,9\n23:51,A,B,0\n23:52,A,B,\n")
+    == [(true, 9), (false, none), (false, none)]
+  expect outcomes("time,from,to,seconds,answered\n23:50,A,B,9,no\n23:51,A,B,0,Yes\n")
+    == [(false, none), (true, 0)]
+}
+
+test "a bad row is reported by its line" {
+  row = each(
+    "soon,A,B,1",
+    "2026-12-31 23:51,A,B,1",
+    "23:51,,B,1",
+    "23:51,A,\u{200b},1",
+    "23:51,A,B\u{1b}[2J,1",
+    "23:51,A,B,-1",
+    "23:51,A,B,1.5",
+    "23:51,A,B",
+    "23:51,\"A,B,1",
+  )
+
+  expect read("time,caller,callee,seconds\n23:50,A,B,1\n{row}\n") fails BadLog { line: 3, .. }
+}
+
+expect read("") fails BadLog { line: 1, .. }
+expect read("23:50,A,B\n") fails BadLog { line: 1, .. }
+expect read("time,from,to,answered\n23:50,A,B,maybe\n") fails BadLog { line: 2, .. }
+
+test "a damaged log is read or refused" (position: u16, damage: Text) {
+  whole = "time,caller,callee,seconds\n2026-12-31T23:50:00Z,\"A, B\",C,12\n"
+  at = Int(position) % whole.size
+  _ = read("{whole[..at]}{damage}{whole[at + 1..]}") catch BadLog(_) { return }
+}

@@ -1,0 +1,26 @@
+// These tests run the real main on a simulated machine.
+import server/scenarios { CommandResult, run_command }
+
+const small_log = "time,caller,callee,seconds\n23:52,Ann,Bob,60\n00:01,Bob,Cy,0\n"
+
+fn with_tool(scene: fn()) {
+  scenarios.run(main, autostart: false, files: [("night.csv", small_log)], scene)
+}
+
+test "a log is read from a file or from standard input" with scenarios {
+  with_tool(() => {
+    expect run_command("night.csv") == CommandResult { stdout: "2 calls among 3 people\n" }
+    expect run_command("-", input: small_log) == run_command("night.csv")
+  })
+}
+
+test "a log that can't be read" with scenarios {
+  with_tool(() => {
+    expect run_command("x")
+      == CommandResult { exit_code: 2, stderr: "callers: \"x\": no such file or folder\n" }
+    expect run_command("-", input: "time,from,to\n23:50,,Bob\n") == CommandResult {
+      exit_code: 1,
+      stderr: "callers: line 2: the caller column needs a name that can be printed\n",
+    }
+  })
+}
