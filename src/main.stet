@@ -1,7 +1,9 @@
-// The command: it reads a log of calls, and says what's in it.
+// The command: it reads a log of calls, and prints its growing advice.
 import cli
 import io
 import system
+import ./advice
+import ./botany
 import ./log { Log }
 
 // Turns a log of calls into a seed packet.
@@ -19,7 +21,7 @@ fn read_log(file: cli.FileOrDash) -> Log {
 
 fn run(options: Options) {
   night = read_log(options.log)
-  output = "{night.calls.size} calls among {night.names.size} people\n"
+  output = advice.as_text(advice.advise(night, botany.sow(night.calls)))
   io.with_stdout(add => add(output)) catch e { fail Failure.write_failed("{e}") }
 }
 
