@@ -1,27 +1,50 @@
-// The command: it reads a log of calls, and prints its growing advice.
+// The command: it reads or invents a log of calls, and prints what's asked for.
 import cli
 import io
 import system
 import ./advice
 import ./botany
-import ./log { Log }
+import ./log
+import ./town
 
-// Turns a log of calls into a seed packet.
-data Options { log: cli.FileOrDash }
+const default_seed = 1
+const default_calls = 90
 
-Options is cli.Cli { log as "LOG" }
+// Turns a log of calls into a seed packet. With no LOG, it invents a town's New Year's Eve.
+data Options {
+  // a CSV of time, caller, callee and perhaps seconds, or - for standard input
+  log: cli.FileOrDash?,
+  print: Product = :advice,  // what to make
+  seed: Int?,                // which town to invent (default 1)
+  calls: Size?,              // how many calls to invent (default 90)
+}
+  where log is none or (seed is none and calls is none),
+    "--seed and --calls invent a night, so they can't go with a LOG"
+
+Options is cli.Cli { log as "LOG", print as "--print" }
+
+type Product = advice | log
 
 type Failure = bad_log(Text) | read_failed(Text) | write_failed(Text)
 
-fn read_log(file: cli.FileOrDash) -> Log {
+fn log_text(options: Options) -> Text {
+  file = options.log
+    else return town.invent_log(options.seed else default_seed, options.calls else default_calls)
   bytes = io.reader_or_stdin(file.path()).read_all() catch e { fail Failure.read_failed("{e}") }
-  text = bytes.utf8() else fail Failure.bad_log("the log isn't UTF-8")
-  log.read(text) catch e { fail Failure.bad_log("line {e.line}: {e.problem}") }
+  text = bytes.into_text() else fail Failure.bad_log("the log isn't UTF-8")
+  text
+}
+
+fn make(options: Options, text: Str) -> Text {
+  night = log.read(text) catch e { fail Failure.bad_log("line {e.line}: {e.problem}") }
+  match options.print {
+    :advice => advice.as_text(advice.advise(night, botany.sow(night.calls)))
+    :log => text
+  }
 }
 
 fn run(options: Options) {
-  night = read_log(options.log)
-  output = advice.as_text(advice.advise(night, botany.sow(night.calls)))
+  output = make(options, log_text(options))
   io.with_stdout(add => add(output)) catch e { fail Failure.write_failed("{e}") }
 }
 

@@ -24,3 +24,13 @@ test "a log that can't be read" with scenarios {
     }
   })
 }
+
+test "an invented night can be printed, and fed back in" with scenarios {
+  with_tool(() => {
+    invented = run_command("--seed 7 --calls 40 --print log").stdout
+    expect invented.lines().size == 41
+    expect run_command("- --print advice", input: invented)
+      == run_command("--seed 7 --calls 40 --print advice")
+    expect run_command("night.csv --seed 7").exit_code == 2
+  })
+}
