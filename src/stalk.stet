@@ -118,6 +118,27 @@ pub fn Stalk.add_flower(edit self, sprig: Sprig, side: Side) {
   @join(head, -1.3 * side.sign, top_row + flower_rows)
 }
 
+// Writes a name and its small print over the tip. Do this before anything else is added.
+pub fn Stalk.add_heading(edit self, name: Str, detail: Str) {
+  @growth.names.push(name_style.centered(name, point(0.0, 20.0)))
+  @growth.details.push(detail_style.centered(detail, point(0.0, 38.0)))
+  reach = max(name_style.width(name), detail_style.width(detail)) / 2.0
+  for row in 0..13 {
+    for side in Side.all { @occupy(side, row, reach) }
+  }
+}
+
+// Adds a scale to a spear, at least `gap` rows below the last thing that joined it.
+pub fn Stalk.add_scale(edit self, call: Size, side: Side, gap: Int) {
+  row = max(@floor(side), @last_join - 3 + gap)
+  lane = @next_lane(side)
+  lean = min(F64(@growth.cords.size) * 4.0, 10.0)
+  center = point(lane + side.sign * lean, depth_of(row))
+  axil = point(lane, depth_of(row + 3))
+  @occupy(side, row + 2, lane.abs() + @girth)
+  @join(Head { call, form: :scale, side, center, axil }, 0.0, row + 3)
+}
+
 // Ties twine around all the cords so far, if there's more than one.
 pub fn Stalk.tie(edit self) {
   if @growth.cords.size < 2 { return }

@@ -1,0 +1,104 @@
+// Turns each family of calls into a plant.
+import ./botany { Garden }
+import ./geometry { Side }
+import ./log { Call, Log }
+import ./stalk { Sprig, Stalk, Sway }
+
+// A stalk with no more calls than this has all its flowers on the outside, and stays narrow.
+const most_one_sided = 3
+
+const spear_girth = 26.0
+
+// `sizes` counts each call and all that sprouted from it. `thrift` is as for `Stalk.add_branch`.
+pub type Nursery { night: read Log, garden: read Garden, sizes: List<Int>, thrift: F64 }
+
+pub fn Nursery.new(night: Log, garden: Garden, thrift: F64) -> Nursery {
+  var sizes = List.filled(night.calls.size, 1)
+  for id in reverse 0..sizes.size {
+    for child in garden.offspring[id] { sizes[id] += sizes[child] }
+  }
+
+  Nursery { night, garden, sizes, thrift }
+}
+
+pub fn Nursery.size(self, id: Size) -> Int { @sizes[id] }
+
+// A call that was never answered has no leaf. One of unknown length has the smallest.
+pub fn leaf_length(call: Call) -> F64? {
+  if call.is_answered { F64(botany.leaf_length(call.seconds else 0)) } else { none }
+}
+
+fn Nursery.sprig(self, id: Size) -> Sprig {
+  call = @night.calls[id]
+  Sprig {
+    call: id,
+    name: @night.names[call.callee],
+    detail: "from {@night.names[call.caller]}, {call.at.dial()}",
+    leaf_length: leaf_length(call) else 0.0,
+  }
+}
+
+// The calls along a stalk, from its foot. It follows the largest family each time, so a branch has
+// under half of its stalk's calls, and branches nest only a few deep.
+fn Nursery.main_line(self, first: Size) -> List<Size> {
+  var line: List<Size> = [first]
+  while @garden.offspring[line[line.size - 1]].max_by(id => @sizes[id]) is some(heir) {
+    line.push(heir)
+  }
+
+  line
+}
+
+// Adds a branch for each call that sprouted from `parent`, apart from the one that carries on up.
+fn Nursery.add_offspring(
+  self,
+  edit stem: Stalk,
+  parent: Size,
+  heir: Size?,
+  outward: Side,
+  is_one_sided: Bool,
+) {
+  for child in reverse @garden.offspring[parent] {
+    if child == heir { continue }
+    side = if is_one_sided { outward } else { stem.freer_side(outward) }
+    stem.add_branch(@grow(child, side), side, @thrift)
+  }
+}
+
+// Grows a call and all that sprouted from it, leaning toward `outward`.
+pub fn Nursery.grow(self, first: Size, outward: Side) -> Stalk {
+  quarter = 130.0 + 9.0 * F64(@sizes[first] + first % 7)
+  var stem = Stalk.new(Sway { amplitude: outward.sign * min(0.11 * quarter, 60.0), quarter }, 0.0)
+  is_one_sided = @sizes[first] <= most_one_sided
+  line = @main_line(first)
+  for at, id in reverse line {
+    @add_offspring(edit stem, id, line.get(at + 1), outward, is_one_sided)
+    stem.add_flower(@sprig(id), if is_one_sided { outward } else { stem.freer_side(outward) })
+    stem.tie()
+  }
+
+  stem
+}
+
+// Grows a spear of asparagus, with the last try at its tip.
+pub fn Nursery.grow_spear(self, tries: [Size]) -> Stalk {
+  var stem = Stalk.new(Sway { amplitude: 0.0, quarter: 100_000.0 }, spear_girth)
+  first = @night.calls[tries[0]]
+  stem.add_heading(
+    @night.names[first.caller],
+    "tried {@night.names[first.callee]} {tries.size.with_commas()} times",
+  )
+
+  widest_gap = max(150 / tries.size, 2)
+  for from_tip, id in tries.reversed() {
+    if @night.calls[id].is_answered {
+      @add_offspring(edit stem, id, none, :left, false)
+      stem.add_flower(@sprig(id), stem.freer_side(:left))
+    } else {
+      // The scales crowd together toward the tip.
+      stem.add_scale(id, stem.freer_side(:left), min(1 + from_tip * from_tip / 5, widest_gap))
+    }
+  }
+
+  stem
+}
