@@ -1,0 +1,34 @@
+import ./combing
+import ./log
+import ./samples { Row, night_of }
+import ./town
+
+fn expect_well_planted(night: Log) {
+  bed = plant_out(night, botany.sow(night.calls))
+  combing.expect_combed(bed.growth)
+  expect bed.growth.cords.map(cord => cord.call).sorted()
+    == List.filled_by(night.calls.size, id => id)
+  expect bed.growth.cords.all(cord => cord.end().at.y.abs() < 0.001)
+  for line in bed.growth.names + bed.growth.details {
+    area = line.area()
+    expect 0.0 <= area.left and area.right <= bed.width
+    expect -bed.height <= area.top and area.bottom < 0.0
+  }
+}
+
+test "any log fits its bed, with one cord for each call and every name clear" (rows: List<Row>) {
+  expect_well_planted(night_of(rows))
+}
+
+test "so does an invented town" {
+  expect_well_planted(log.read(town.invent_log(each(1..=6), each(25, 90, 300))))
+}
+
+test "the asparagus stands apart" {
+  night = log.read(town.invent_log(each(1..=6), 90))
+  grown = plant_out(night, botany.sow(night.calls)).growth
+  heading =
+    grown.names.first_where(line => line.text == "Mr. Finch") else panic("he's in every town")
+  others = grown.names.filter(line => line.text != "Mr. Finch")
+  expect others.all(line => line.area().right + path_width < heading.area().left)
+}
