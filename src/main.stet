@@ -5,6 +5,7 @@ import system
 import ./advice
 import ./botany
 import ./log
+import ./packet
 import ./town
 
 const default_seed = 1
@@ -14,18 +15,19 @@ const default_calls = 90
 data Options {
   // a CSV of time, caller, callee and perhaps seconds, or - for standard input
   log: cli.FileOrDash?,
-  print: Product = :advice,  // what to make
+  out: cli.File?,            // save to this file, and don't print
+  print: Product = :packet,  // what to make
   seed: Int?,                // which town to invent (default 1)
   calls: Size?,              // how many calls to invent (default 90)
 }
   where log is none or (seed is none and calls is none),
     "--seed and --calls invent a night, so they can't go with a LOG"
 
-Options is cli.Cli { log as "LOG", print as "--print" }
+Options is cli.Cli { log as "LOG", out as "-o --out", print as "--print" }
 
-type Product = advice | log
+type Product = packet | advice | log
 
-type Failure = bad_log(Text) | read_failed(Text) | write_failed(Text)
+type Failure = bad_log(Text) | read_failed(Text) | out_is_log | write_failed(Text)
 
 fn log_text(options: Options) -> Text {
   file = options.log
@@ -38,14 +40,24 @@ fn log_text(options: Options) -> Text {
 fn make(options: Options, text: Str) -> Text {
   night = log.read(text) catch e { fail Failure.bad_log("line {e.line}: {e.problem}") }
   match options.print {
+    :packet => packet.svg(night)
     :advice => advice.as_text(advice.advise(night, botany.sow(night.calls)))
     :log => text
   }
 }
 
+fn refuse_to_overwrite_log(options: Options) {
+  (some(source), some(out)) = (options.log?.path(), options.out) else return
+  is_same = io.is_same_file(source, out.path()) catch e { fail Failure.read_failed("{e}") }
+  if is_same { fail Failure.out_is_log }
+}
+
 fn run(options: Options) {
+  refuse_to_overwrite_log(options)
   output = make(options, log_text(options))
-  io.with_stdout(add => add(output)) catch e { fail Failure.write_failed("{e}") }
+  io.save_or_print(options.out?.path(), add => add(output)) catch e {
+    fail Failure.write_failed("{e}")
+  }
 }
 
 fn report_error(exit_code: u8, message: Str) -> u8 {
@@ -58,6 +70,7 @@ fn main() -> u8 {
     return match failure {
       :bad_log(message) => report_error(1, message)
       :read_failed(message) => report_error(2, message)
+      :out_is_log => report_error(2, "--out would overwrite the log")
       :write_failed(message) => report_error(3, message)
     }
   }

@@ -1,5 +1,5 @@
 // These tests run the real main on a simulated machine.
-import server/scenarios { CommandResult, run_command }
+import server/scenarios { CommandResult, read_file, run_command }
 
 const small_log = "time,caller,callee,seconds\n23:52,Ann,Bob,60\n00:01,Bob,Cy,0\n"
 
@@ -9,7 +9,7 @@ fn with_tool(scene: fn()) {
 
 test "a log is read from a file or from standard input" with scenarios {
   with_tool(() => {
-    expect run_command("night.csv").stdout.contains("Germinates at 11:52 p.m.")
+    expect run_command("night.csv --print advice").stdout.contains("Germinates at 11:52 p.m.")
     expect run_command("-", input: small_log) == run_command("night.csv")
   })
 }
@@ -32,5 +32,17 @@ test "an invented night can be printed, and fed back in" with scenarios {
     expect run_command("- --print advice", input: invented)
       == run_command("--seed 7 --calls 40 --print advice")
     expect run_command("night.csv --seed 7").exit_code == 2
+  })
+}
+
+test "the packet is printed or saved, but never over the log" with scenarios {
+  with_tool(() => {
+    expect run_command("night.csv").stdout.starts_with("<svg ")
+    expect run_command("night.csv -o packet.svg") == CommandResult {}
+    expect read_file("packet.svg") == run_command("night.csv").stdout
+    expect run_command("night.csv -o ./night.csv")
+      == CommandResult { exit_code: 2, stderr: "callers: --out would overwrite the log\n" }
+    expect read_file("night.csv") == small_log
+    expect run_command("night.csv -o nowhere/packet.svg").exit_code == 3
   })
 }

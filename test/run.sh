@@ -20,7 +20,7 @@ expect_text() {
 
 printf 'time,caller,callee\n23:52,Ann,Bob\n' > night.csv
 expect_exit 0 "$PROGRAM" night.csv
-expect_text out '1 call'
+expect_text out 'Ann to Bob at 11:52 p.m.'
 
 expect_exit 2 "$PROGRAM" missing
 expect_text err 'no such file or folder'

@@ -1,0 +1,78 @@
+// The picture on the front of the packet: the bed against the night sky, and the roots beneath it.
+// Its origin is the middle of the soil line.
+import markup
+import ./bed { Bed }
+import ./botany { Garden }
+import ./clock
+import ./cords
+import ./geometry { Area, number }
+import ./inks
+import ./lettering { Line }
+import ./log { Call, Log }
+import ./roots { Board }
+
+const margin = 50.0
+const least_width = 1100.0
+
+// The cords and the heads are both in the order of their calls, with none missing or repeated.
+pub data Picture { bed: Bed, board: Board, area: Area }
+  where bed.growth.cords.size == board.ends.size,
+    bed.growth.heads.size == board.ends.size,
+    every id in 0..board.ends.size {
+      bed.growth.cords[id].call == id and bed.growth.heads[id].call == id
+    }
+
+// The picture grows to fit the night. Nothing in it is ever scaled down.
+pub fn compose(night: Log, garden: Garden) -> Picture {
+  var planted = bed.plant_out(night, garden)
+  planted.growth.shift(-planted.width / 2.0, 0.0)
+  planted.growth.cords.sort_by_int(cord => cord.call)
+  planted.growth.heads.sort_by_int(head => head.call)
+
+  widest_name = night.names.map(name => roots.name_style.width(name)).max() else 0.0
+  beside_bowl = roots.name_gap + widest_name + margin
+  farthest_crown = planted.growth.cords.map(cord => cord.end().at.x.abs()).max() else 0.0
+  needed = max(planted.width / 2.0 + margin, max(farthest_crown + margin, 250.0) + beside_bowl)
+
+  // A very tall picture is widened, within reason, to keep the shape of a packet.
+  height = planted.height + roots.build_board(night, needed - beside_bowl).depth
+  half = max(max(needed, least_width / 2.0), min(0.36 * height, 2.0 * needed))
+  board = roots.build_board(night, half - beside_bowl)
+  sky = max(planted.height + margin, 0.8 * half)
+  area = Area { left: -half, top: -sky, right: half, bottom: board.depth + margin }
+  Picture { bed: planted, board, area }
+}
+
+fn caption(night: Log, call: Call) -> Text {
+  outcome = match call.seconds {
+    some(seconds) => ", {clock.spoken_length(seconds)}"
+    none => if call.is_answered { "" } else { ", no answer" }
+  }
+
+  "{night.names[call.caller]} to {night.names[call.callee]} at {call.at.spoken()}{outcome}"
+}
+
+fn Picture.call(self, night: Log, id: Size) -> Html {
+  (call, above) = (night.calls[id], @bed.growth.cords[id])
+  cord = cords.cord(above, @board.route(id, above.end()), inks.braid_of(call.caller))
+  "<g class='call'><title>{caption(night, call)}</title>{cord}</g>\n"
+}
+
+fn lines(class: Str, ink: Str, all: [Line]) -> Html {
+  "<g class='{class}' fill='{ink}'>\n{all.map(line => line.svg())}</g>\n"
+}
+
+pub fn Picture.svg(self, night: Log) -> Html {
+  (left, width) = (number(@area.left), number(@area.right - @area.left))
+
+  // The calls are drawn in order, so a later cord lies over an earlier one.
+  calls = List.filled_by(night.calls.size, id => @call(night, id))
+  """
+    <defs>{cords.braid_gradients()}{cords.plug_shape()}</defs>
+    <rect x="{left}" y="{number(@area.top)}" width="{width}" height="{number(-@area.top)}" fill="{inks.night}"/>
+    <rect x="{left}" width="{width}" height="{number(@area.bottom)}" fill="{inks.soil}"/>
+    {@board.jacks.map(jack => cords.jack(jack))}{calls}
+    {lines("names", inks.cream, @bed.growth.names + @board.jacks.map(jack => jack.name))}
+    {lines("details", inks.paper, @bed.growth.details)}
+    """
+}
