@@ -23,3 +23,12 @@ test "a cord says whose it is" {
   expect document.contains("<title>Tom &amp; Co to &lt;Ida&gt; at 11:52 p.m., 1 minute 1 second<")
   expect document.contains("<title>&lt;Ida&gt; to Bo at 12:10 a.m., no answer<")
 }
+
+test "each call ends in its own flower or bud, and only a conversation has a leaf" {
+  document = svg(night("23:50,A,B,60\n23:59,B,C,600\n00:20,C,D,0\n00:21,C,E,6\n"))
+  calls = document.split_text("<g class='call'>").list()
+  for id, bloom in ["furled", "gilded", "bud", "open"] {
+    expect calls[id + 1].contains("<g class='{bloom}'")
+    expect calls[id + 1].contains("class='leaf'") == (bloom != "bud")
+  }
+}

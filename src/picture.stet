@@ -5,10 +5,13 @@ import ./bed { Bed }
 import ./botany { Garden }
 import ./clock
 import ./cords
+import ./flowers { Species }
 import ./geometry { Area, number }
+import ./growth { Head }
 import ./inks
 import ./lettering { Line }
 import ./log { Call, Log }
+import ./plants
 import ./roots { Board }
 
 const margin = 50.0
@@ -52,26 +55,58 @@ fn caption(night: Log, call: Call) -> Text {
   "{night.names[call.caller]} to {night.names[call.callee]} at {call.at.spoken()}{outcome}"
 }
 
-fn Picture.call(self, night: Log, id: Size) -> Html {
+// Returns each call's species, which goes by the size of the plant that it's on.
+fn species_of_calls(garden: Garden) -> List<Species> {
+  var plant_of = List.filled_by(garden.offspring.size, id => id), sizes = Map<Size, Int>()
+  for id, children in garden.offspring {
+    for child in children { plant_of[child] = plant_of[id] }
+    sizes.increment(plant_of[id])
+  }
+
+  var species = Map<Size, Species>()
+  for rank, (plant, _) in sizes
+      .map((plant, size) => (plant, size))
+      .sorted_by(((_, size)) => -size) {
+    species[plant] = Species.of_rank(rank)
+  }
+
+  plant_of.map(plant => species.get(plant) else panic("every plant was ranked"))
+}
+
+fn tip(call: Call, head: Head, species: Species) -> Html {
+  if head.form is :scale { return flowers.scale(head) }
+  leaf: Html = if plants.leaf_length(call) is some(length) {
+    flowers.leaf(head, length)
+  } else {
+    ""
+  }
+
+  "{leaf}{flowers.flower(head, botany.bloom(call), species)}"
+}
+
+fn Picture.call(self, night: Log, id: Size, species: Species) -> Html {
   (call, above) = (night.calls[id], @bed.growth.cords[id])
   cord = cords.cord(above, @board.route(id, above.end()), inks.braid_of(call.caller))
-  "<g class='call'><title>{caption(night, call)}</title>{cord}</g>\n"
+  "<g class='call'><title>{caption(night, call)}</title>{cord}{tip(call, @bed.growth.heads[id], species)}</g>\n"
 }
 
 fn lines(class: Str, ink: Str, all: [Line]) -> Html {
   "<g class='{class}' fill='{ink}'>\n{all.map(line => line.svg())}</g>\n"
 }
 
-pub fn Picture.svg(self, night: Log) -> Html {
+pub fn Picture.svg(self, night: Log, garden: Garden) -> Html {
   (left, width) = (number(@area.left), number(@area.right - @area.left))
 
   // The calls are drawn in order, so a later cord lies over an earlier one.
-  calls = List.filled_by(night.calls.size, id => @call(night, id))
+  species = species_of_calls(garden)
+  calls = List.filled_by(night.calls.size, id => @call(night, id, species[id]))
   """
-    <defs>{cords.braid_gradients()}{cords.plug_shape()}</defs>
+    <defs>{cords.braid_gradients()}{cords.plug_shape()}{flowers.shapes}</defs>
     <rect x="{left}" y="{number(@area.top)}" width="{width}" height="{number(-@area.top)}" fill="{inks.night}"/>
+    {flowers.spears(@bed.growth.heads.filter(head => head.form is :scale))}
     <rect x="{left}" width="{width}" height="{number(@area.bottom)}" fill="{inks.soil}"/>
     {@board.jacks.map(jack => cords.jack(jack))}{calls}
+    <g fill="none" stroke-linecap="round">{@bed.growth.ties.map(twine => flowers.tie(twine))}</g>
     {lines("names", inks.cream, @bed.growth.names + @board.jacks.map(jack => jack.name))}
     {lines("details", inks.paper, @bed.growth.details)}
     """
