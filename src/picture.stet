@@ -6,13 +6,14 @@ import ./botany { Garden }
 import ./clock
 import ./cords
 import ./flowers { Species }
-import ./geometry { Area, number }
+import ./geometry { Area }
 import ./growth { Head }
 import ./inks
 import ./lettering { Line }
 import ./log { Call, Log }
 import ./plants
 import ./roots { Board }
+import ./scenery
 
 const margin = 50.0
 const least_width = 1100.0
@@ -94,17 +95,21 @@ fn lines(class: Str, ink: Str, all: [Line]) -> Html {
   "<g class='{class}' fill='{ink}'>\n{all.map(line => line.svg())}</g>\n"
 }
 
-pub fn Picture.svg(self, night: Log, garden: Garden) -> Html {
-  (left, width) = (number(@area.left), number(@area.right - @area.left))
+fn Picture.growing_areas(self) -> List<Area> {
+  grown = @bed.growth
+  (grown.names + grown.details).map(line => line.area())
+    + grown.heads.map(head => Area.around(head.center, growth.flower_radius))
+}
 
+pub fn Picture.svg(self, night: Log, garden: Garden) -> Html {
   // The calls are drawn in order, so a later cord lies over an earlier one.
   species = species_of_calls(garden)
   calls = List.filled_by(night.calls.size, id => @call(night, id, species[id]))
   """
     <defs>{cords.braid_gradients()}{cords.plug_shape()}{flowers.shapes}</defs>
-    <rect x="{left}" y="{number(@area.top)}" width="{width}" height="{number(-@area.top)}" fill="{inks.night}"/>
+    {scenery.sky(@area, @growing_areas())}
     {flowers.spears(@bed.growth.heads.filter(head => head.form is :scale))}
-    <rect x="{left}" width="{width}" height="{number(@area.bottom)}" fill="{inks.soil}"/>
+    {scenery.soil(@area)}
     {@board.jacks.map(jack => cords.jack(jack))}{calls}
     <g fill="none" stroke-linecap="round">{@bed.growth.ties.map(twine => flowers.tie(twine))}</g>
     {lines("names", inks.cream, @bed.growth.names + @board.jacks.map(jack => jack.name))}
