@@ -17,13 +17,16 @@ data Options {
   log: cli.FileOrDash?,
   out: cli.File?,            // save to this file, and don't print
   print: Product = :packet,  // what to make
+  town: Text?,               // the name of the variety, to go under the title
   seed: Int?,                // which town to invent (default 1)
   calls: Size?,              // how many calls to invent (default 90)
 }
   where log is none or (seed is none and calls is none),
     "--seed and --calls invent a night, so they can't go with a LOG"
 
-Options is cli.Cli { log as "LOG", out as "-o --out", print as "--print" }
+Options is cli.Cli {
+  log as "LOG", out as "-o --out", print as "--print", town as "--town NAME"
+}
 
 type Product = packet | advice | log
 
@@ -37,10 +40,15 @@ fn log_text(options: Options) -> Text {
   text
 }
 
+fn town_name(options: Options) -> Text? {
+  if options.town is not none or options.log is not none { return options.town }
+  town.invent_town_name(options.seed else default_seed)
+}
+
 fn make(options: Options, text: Str) -> Text {
   night = log.read(text) catch e { fail Failure.bad_log("line {e.line}: {e.problem}") }
   match options.print {
-    :packet => packet.svg(night)
+    :packet => packet.svg(night, town_name(options))
     :advice => advice.as_text(advice.advise(night, botany.sow(night.calls)))
     :log => text
   }

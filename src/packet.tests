@@ -8,7 +8,7 @@ fn values_after(document: Str, marker: Str) -> List<Text> {
 
 test "every call is one unbroken path, and later ones are drawn over earlier" (rows: List<Row>) {
   calls = night_of(rows)
-  document = svg(calls)
+  document = svg(calls, none)
   expect values_after(document, "<path id=\"cord-")
     == List.filled_by(calls.calls.size, id => "{id}")
   for piece in document.split_text("<path id=\"cord-").list()[1..] {
@@ -19,16 +19,31 @@ test "every call is one unbroken path, and later ones are drawn over earlier" (r
 }
 
 test "a cord says whose it is" {
-  document = svg(night("23:52,Tom & Co,<Ida>,61\n00:10,<Ida>,Bo,0\n"))
+  document = svg(night("23:52,Tom & Co,<Ida>,61\n00:10,<Ida>,Bo,0\n"), none)
   expect document.contains("<title>Tom &amp; Co to &lt;Ida&gt; at 11:52 p.m., 1 minute 1 second<")
   expect document.contains("<title>&lt;Ida&gt; to Bo at 12:10 a.m., no answer<")
 }
 
 test "each call ends in its own flower or bud, and only a conversation has a leaf" {
-  document = svg(night("23:50,A,B,60\n23:59,B,C,600\n00:20,C,D,0\n00:21,C,E,6\n"))
+  document = svg(night("23:50,A,B,60\n23:59,B,C,600\n00:20,C,D,0\n00:21,C,E,6\n"), none)
   calls = document.split_text("<g class='call'>").list()
   for id, bloom in ["furled", "gilded", "bud", "open"] {
     expect calls[id + 1].contains("<g class='{bloom}'")
     expect calls[id + 1].contains("class='leaf'") == (bloom != "bud")
+  }
+}
+
+test "the wrapper has the town, the totals and the advice" {
+  document = svg(night("23:52,A,B,61\n00:10,B,C,0\n"), "Little <Ringing>")
+  expect document.contains("var. ‘Little &lt;Ringing&gt;’")
+  for words in [
+    "2",
+    "CALLS",
+    "3",
+    "NAMES",
+    "Germinates at 11:52 p.m.",
+    "1 of 2 calls went unanswered.",
+  ] {
+    expect document.contains(">{words}</text>")
   }
 }
