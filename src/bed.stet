@@ -1,5 +1,5 @@
-// Sets the plants side by side. The bed is planted from both ends toward the middle, smallest
-// first, so the tallest stands in the center and the asparagus keeps to the far right.
+// Sets the plants side by side. The bed is planted from both ends toward the middle, so the
+// largest stands in the center and the asparagus keeps to the far right.
 import ./botany { Garden }
 import ./geometry { Side }
 import ./growth { Growth }
@@ -39,9 +39,9 @@ fn End.standoff(self, plant: Stalk, rows: Int) -> F64 {
 }
 
 // A longer stem can lift a plant's leaves over its neighbor's, and let it stand closer.
-fn End.best_rows(self, plant: Stalk, thrift: F64) -> Int {
-  choices =
-    List.filled_by(9, step => plant.rows() + bare_rows + max(@last_rows - bare_rows, 0) * step / 8)
+fn End.best_rows(self, plant: Stalk, thrift: F64, most_lift: Int) -> Int {
+  lift = (@last_rows - bare_rows).clamp(0, most_lift)
+  choices = List.filled_by(9, step => plant.rows() + bare_rows + lift * step / 8)
   choices.min_by(rows => @standoff(plant, rows) + thrift * stalk.depth_of(rows))
     else panic("there are nine choices")
 }
@@ -60,6 +60,21 @@ fn End.plant(edit self, take plant: Stalk, rows: Int) {
   @growth.absorb(grown)
 }
 
+// Shares out the small plants between the larger, so that they fill the shade beneath them.
+fn planting_order(nursery: Nursery, smallest_first: [Size]) -> List<Size> {
+  small = smallest_first.filter(id => nursery.size(id) <= plants.most_one_sided)
+  large = smallest_first[small.size..]
+  var order = List<Size>()
+  for gap in 0..=large.size {
+    order.extend(
+      small[small.size * gap / (large.size + 1)..small.size * (gap + 1) / (large.size + 1)]
+    )
+    if large.get(gap) is some(id) { order.push(id) }
+  }
+
+  order
+}
+
 fn plant_with(nursery: Nursery, garden: Garden, thrift: F64) -> Bed {
   var left = End { inward: :right }, right = End { inward: :left }
   for tries in garden.spears {
@@ -73,15 +88,21 @@ fn plant_with(nursery: Nursery, garden: Garden, thrift: F64) -> Bed {
     right.last_rows = 0
   }
 
-  in_order = garden.seedlings.sorted_by(id => nursery.size(id))
-  for at, id in in_order {
-    // Counting back from the tallest, the ends take turns. A lift for the tallest costs most, since
-    // it raises the whole packet.
-    from_tallest = in_order.size - 1 - at
-    edit end = if from_tallest % 2 == 0 { right } else { left }
-    plant = nursery.grow(id, end.inward.opposite())
-    lift_cost = if from_tallest == 0 { max(thrift, 1.0) } else { thrift * 0.55 }
-    end.plant(plant, end.best_rows(plant, lift_cost))
+  by_size = garden.seedlings.sorted_by(id => -nursery.size(id))
+  if by_size.first() is some(largest) {
+    centerpiece = nursery.grow(largest, :left)
+    most_lift = max(centerpiece.rows() * 3 / 5, 3 * by_size.size)
+    for at, side in Side.all {
+      edit end = if side is :left { left } else { right }
+      share = List.filled_by((by_size.size - at) / 2, turn => by_size[1 + at + 2 * turn])
+      for id in planting_order(nursery, share.reversed()) {
+        plant = nursery.grow(id, side)
+        end.plant(plant, end.best_rows(plant, thrift * 0.4, most_lift))
+      }
+    }
+
+    // To lift this one would raise the whole packet, so it has to save more.
+    right.plant(centerpiece, right.best_rows(centerpiece, max(thrift, 1.0), most_lift))
   }
 
   rows = max(left.front.size, right.front.size)

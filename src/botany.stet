@@ -66,9 +66,9 @@ pub fn bloom(call: Call) -> Bloom {
 // The scale is the same on every packet. It flattens out, so that a receiver left off the hook
 // doesn't shade the whole bed.
 pub fn leaf_length(seconds: Size) -> Int {
-  claim 40 <= result <= 260
+  claim 50 <= result <= 320
 
-  260 - 220 * 420 / (seconds + 420)
+  320 - 270 * 420 / (seconds + 420)
 }
 
 pub proof fn longer_talk_never_has_a_shorter_leaf(shorter: Size, longer: Size) {

@@ -43,7 +43,7 @@ pub fn cord(above: Cord, route: [Point], braid: Braid) -> Html {
   paint = "url(#{braid.name})"
   facing = if route[0].x < 0.0 { 1 } else { -1 }
   """
-    <g class="cord" fill="none" stroke="{paint}" stroke-width="2.7"><use href="#cord-{above.call}" stroke="{inks.black}" stroke-width="4.6"/><path id="cord-{above.call}" d="{path}"/></g>
+    <g class="cord" fill="none" stroke="{paint}" stroke-width="3.5"><use href="#cord-{above.call}" stroke="{inks.black}" stroke-width="5.6"/><path id="cord-{above.call}" d="{path}"/></g>
     <use href="#plug" fill="{braid.below}" transform="translate({pair(route[0])})scale({facing} 1)"/>
     """
 }

@@ -7,6 +7,7 @@ import ./growth { Head, Tie }
 import ./inks
 
 pub const shapes: Html = embed "flowers.svg"
+const shape_radius = 31.0
 
 // All the flowers of one plant are of one species.
 pub table Species | corolla: Literal | petal: Literal | tint: Literal {
@@ -30,6 +31,7 @@ fn quirk(call: Size) -> F64 { F64(call * 7 % 11 - 5) / 5.0 }
 pub fn flower(head: Head, bloom: Bloom, species: Species) -> Html {
   ink = if head.call % 3 == 0 { species.tint } else { species.petal }
   tilt = head.side.sign * 46.0 + 8.0 * quirk(head.call)
+  size = growth.flower_radius / shape_radius
   shape: Html = match bloom {
     :bud => "<use href='#bud'/>"
     :furled => "<use href='#furled'/>"
@@ -37,7 +39,7 @@ pub fn flower(head: Head, bloom: Bloom, species: Species) -> Html {
     :gilded => "<use href='#glory'/><use href='#{species.corolla}' transform='scale(.78)'/>"
   }
 
-  "<g class='{bloom.name}' color='{ink}' transform='translate({pair(head.center)})rotate({number(tilt)})'>{shape}</g>"
+  "<g class='{bloom.name}' color='{ink}' transform='translate({pair(head.center)})rotate({number(tilt)})scale({size.to_fixed(2)})'>{shape}</g>"
 }
 
 const leaf_inks: [Literal; 3] = ["#6f9460", "#86a468", "#5f8a63"]
@@ -46,19 +48,19 @@ const leaf_inks: [Literal; 3] = ["#6f9460", "#86a468", "#5f8a63"]
 pub fn leaf(head: Head, length: F64) -> Html {
   ink = leaf_inks[head.call % leaf_inks.size]
   stretch = (head.side.sign * length / 100.0).to_fixed(2)
-  breadth = min(0.55 + length / 300.0, 1.0).to_fixed(2)
+  breadth = min(0.7 + length / 300.0, 1.2).to_fixed(2)
   "<use class='leaf' href='#leaf' color='{ink}' transform='translate({pair(head.axil)})scale({stretch} {breadth})'/>"
 }
 
 pub fn scale(head: Head) -> Html {
-  "<use class='bud' href='#scale' transform='translate({pair(head.center)})scale({number(head.side.sign)} 1)'/>"
+  "<use class='bud' href='#scale' transform='translate({pair(head.center)})scale({number(1.3 * head.side.sign)} 1.3)'/>"
 }
 
 // The flesh of the asparagus, which is a thick line behind each scale's cord.
 pub fn spears(scales: [Head]) -> Html {
   path = scales.map(head => "M{pair(head.axil - point(0.0, 8.0))}V0").join("")
   """
-    <g fill="none" stroke-linecap="round"><path d="{path}" stroke="{inks.black}" stroke-width="33"/><path d="{path}" stroke="#a9bd7f" stroke-width="30"/></g>
+    <g fill="none" stroke-linecap="round"><path d="{path}" stroke="{inks.black}" stroke-width="39"/><path d="{path}" stroke="#a9bd7f" stroke-width="36"/></g>
 
     """
 }

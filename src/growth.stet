@@ -23,7 +23,7 @@ pub fn Cord.end(self) -> Knot { @knots[@knots.size - 1] }
 // A scale is an unanswered try, pressed against a spear of asparagus.
 pub type Form = flower | scale
 
-pub const flower_radius = 31.0
+pub const flower_radius = 39.0
 
 // The tip of a cord. `axil` is where it leaves the stalk, and where its leaf grows.
 pub data Head { call: Size, form: Form, side: Side, center: Point, axil: Point }

@@ -9,7 +9,7 @@ import ./packet
 import ./town
 
 const default_seed = 1
-const default_calls = 90
+const default_calls = 72
 
 // Turns a log of calls into a seed packet. With no LOG, it invents a town's New Year's Eve.
 data Options {
@@ -19,7 +19,7 @@ data Options {
   print: Product = :packet,  // what to make
   town: Text?,               // the name of the variety, to go under the title
   seed: Int?,                // which town to invent (default 1)
-  calls: Size?,              // how many calls to invent (default 90)
+  calls: Size?,              // how many calls to invent (default 72)
 }
   where log is none or (seed is none and calls is none),
     "--seed and --calls invent a night, so they can't go with a LOG"

@@ -9,8 +9,11 @@ import ./log { Log }
 import ./picture
 import ./wrapper { Panel }
 
+// A crowded packet opens larger, so that its names are always the same size on screen.
+const pixels_per_unit = 0.6
+
 // Pointing at a cord or its flower picks it out from root to tip.
-const highlight: Html = "<style>.call:hover .cord \{ stroke: #fff; stroke-width: 7px }</style>"
+const highlight: Html = "<style>.call:hover .cord \{ stroke: #fff; stroke-width: 8px }</style>"
 
 fn framed(area: Area, art: Html) -> Html {
   (width, height) = (number(area.right - area.left), number(area.bottom - area.top))
@@ -42,7 +45,7 @@ pub fn svg(night: Log, town: Str?) -> Text {
   paper = Panel { art: wrapper.paper(height / scale), height: height / scale }
 
   document: Html = """
-    <svg xmlns="http://www.w3.org/2000/svg" viewBox="0 0 {number(width)} {number(height)}" font-family="'Times New Roman', 'Liberation Serif', Times, serif">
+    <svg xmlns="http://www.w3.org/2000/svg" width="{number(width * pixels_per_unit)}" height="{number(height * pixels_per_unit)}" viewBox="0 0 {number(width)} {number(height)}" font-family="'Times New Roman', 'Liberation Serif', Times, serif">
     <title>Hardy Midnight Callers</title>{highlight}
     {printed(paper, 0.0, scale)}{printed(heading, 0.0, scale)}
     <g class="picture" transform="translate({number(width / 2.0)} {number(soil_line)})">{framed(area, front.svg(night, garden))}</g>

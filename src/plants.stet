@@ -5,9 +5,9 @@ import ./log { Call, Log }
 import ./stalk { Sprig, Stalk, Sway }
 
 // A stalk with no more calls than this has all its flowers on the outside, and stays narrow.
-const most_one_sided = 3
+pub const most_one_sided = 3
 
-const spear_girth = 26.0
+const spear_girth = 32.0
 
 // `sizes` counts each call and all that sprouted from it. `thrift` is as for `Stalk.add_branch`.
 pub type Nursery { night: read Log, garden: read Garden, sizes: List<Int>, thrift: F64 }
@@ -42,7 +42,7 @@ fn Nursery.sprig(self, id: Size) -> Sprig {
 // under half of its stalk's calls, and branches nest only a few deep.
 fn Nursery.main_line(self, first: Size) -> List<Size> {
   var line: List<Size> = [first]
-  while @garden.offspring[line[line.size - 1]].max_by(id => @sizes[id]) is some(heir) {
+  while @garden.offspring[line[line.size - 1]].max_by(id => (@sizes[id], id)) is some(heir) {
     line.push(heir)
   }
 

@@ -8,7 +8,7 @@ import ./growth { Knot }
 import ./lettering { Line, Style }
 import ./log { Log, Person }
 
-pub const name_style = Style { face: :bold, size: 21.0 }
+pub const name_style = Style { face: :bold, size: 25.0 }
 
 // The room between the rim and a name.
 pub const name_gap = 30.0
@@ -37,7 +37,7 @@ fn allot_berths(row_counts: [Int]) -> (List<Berth>, [F64; 2]) {
   var berths = List<Berth>(), used = [0.0, 0.0]
   for count in row_counts {
     side: Side = if used[0] <= used[1] { :left } else { :right }
-    height = max(F64(count) * socket_pitch + 16.0, 30.0)
+    height = max(F64(count) * socket_pitch + 16.0, 32.0)
     berths.push(Berth { side, top: used[Int(side)], height })
     used[Int(side)] += height
   }
@@ -67,8 +67,8 @@ pub fn build_board(night: Log, half_width: F64) -> Board {
       point(berth.side.sign * (half_width * rim(y, depth) - 11.0 * F64(at % columns)), y)
     })
 
-    outside = berth.side.sign * (half_width * rim(middle - 16.0, depth) + name_gap)
-    name = name_style.beside(night.names[person], point(outside, middle + 6.0), berth.side)
+    outside = berth.side.sign * (half_width * rim(middle - 18.0, depth) + name_gap)
+    name = name_style.beside(night.names[person], point(outside, middle + 7.0), berth.side)
     jacks.push(Jack { person, sockets, name })
   }
 

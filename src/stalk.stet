@@ -10,11 +10,11 @@ import ./lettering { Style }
 
 pub const row_height = 6.0
 
-const lane_width = 3.2
+const lane_width = 4.0
 const clearance = 9.0
 
-pub const name_style = Style { face: :bold, size: 20.0 }
-pub const detail_style = Style { face: :italic, size: 15.0 }
+pub const name_style = Style { face: :bold, size: 25.0 }
+pub const detail_style = Style { face: :italic, size: 17.0 }
 
 pub fn depth_of(row: Int) -> F64 { F64(row) * row_height }
 
@@ -90,7 +90,7 @@ fn Stalk.join(edit self, head: Head, slope: F64, row: Int) {
 // What a flower needs room for.
 pub data Sprig { call: Size, name: Text, detail: Text, leaf_length: F64 }
 
-const flower_rows = 14
+const flower_rows = 17
 
 // Adds a flower that nods toward `side`, with its name beside it and room for its leaf beneath.
 pub fn Stalk.add_flower(edit self, sprig: Sprig, side: Side) {
@@ -98,11 +98,11 @@ pub fn Stalk.add_flower(edit self, sprig: Sprig, side: Side) {
   top = depth_of(top_row)
   lane = @next_lane(side)
   center = @sway.knot(lane + side.sign * (flower_radius + 5.0), top + flower_radius + 1.0).at
-  axil = @sway.knot(lane + side.sign * 3.0, top + 71.0).at
+  axil = @sway.knot(lane + side.sign * 3.0, top + 86.0).at
 
   label_x = center.x + side.sign * (flower_radius + 6.0)
-  @growth.names.push(name_style.beside(sprig.name, point(label_x, top + 28.0), side))
-  @growth.details.push(detail_style.beside(sprig.detail, point(label_x, top + 45.0), side))
+  @growth.names.push(name_style.beside(sprig.name, point(label_x, top + 34.0), side))
+  @growth.details.push(detail_style.beside(sprig.detail, point(label_x, top + 55.0), side))
 
   label_width = max(name_style.width(sprig.name), detail_style.width(sprig.detail))
   leaf_reach = max(side.sign * axil.x + sprig.leaf_length, side.sign * center.x + flower_radius)
@@ -110,7 +110,7 @@ pub fn Stalk.add_flower(edit self, sprig: Sprig, side: Side) {
     @occupy(
       side,
       top_row + row,
-      if row < 9 { side.sign * label_x + label_width } else { leaf_reach },
+      if row < 11 { side.sign * label_x + label_width } else { leaf_reach },
     )
   }
 
@@ -120,10 +120,10 @@ pub fn Stalk.add_flower(edit self, sprig: Sprig, side: Side) {
 
 // Writes a name and its small print over the tip. Do this before anything else is added.
 pub fn Stalk.add_heading(edit self, name: Str, detail: Str) {
-  @growth.names.push(name_style.centered(name, point(0.0, 20.0)))
-  @growth.details.push(detail_style.centered(detail, point(0.0, 38.0)))
+  @growth.names.push(name_style.centered(name, point(0.0, 24.0)))
+  @growth.details.push(detail_style.centered(detail, point(0.0, 45.0)))
   reach = max(name_style.width(name), detail_style.width(detail)) / 2.0
-  for row in 0..13 {
+  for row in 0..16 {
     for side in Side.all { @occupy(side, row, reach) }
   }
 }
@@ -132,7 +132,7 @@ pub fn Stalk.add_heading(edit self, name: Str, detail: Str) {
 pub fn Stalk.add_scale(edit self, call: Size, side: Side, gap: Int) {
   row = max(@floor(side), @last_join - 3 + gap)
   lane = @next_lane(side)
-  lean = min(F64(@growth.cords.size) * 4.0, 10.0)
+  lean = min(F64(@growth.cords.size) * 9.0, 13.0)
   center = point(lane + side.sign * lean, depth_of(row))
   axil = point(lane, depth_of(row + 3))
   @occupy(side, row + 2, lane.abs() + @girth)
