@@ -14,6 +14,18 @@ const spacing = 12.0
 const path_width = 70.0
 const bare_rows = 7
 
+// How the plants are trained. Each number is the width that's worth spending to save a unit of
+// height: `branching` within a plant, and `lifting` between plants. Staked plants flower on one
+// side only, and so can be stacked closely on a crowded night.
+table Habit | branching: F64 | lifting: F64 | is_staked: Bool {
+  lanky     | 0.15           | 0.1          | false
+  upright   | 0.5            | 0.2          | false
+  bushy     | 1.3            | 0.15         | false
+  sprawling | 4.0            | 0.4          | false
+  staked    | 0.8            | 0.04         | true
+  espalier  | 4.0            | 0.04         | true
+}
+
 // One end of the bed, planted toward `inward` from x = 0. `front` says how far in it's occupied,
 // for each row up from the soil, and nothing more may be planted behind `fence`.
 type End {
@@ -39,8 +51,8 @@ fn End.standoff(self, plant: Stalk, rows: Int) -> F64 {
 }
 
 // A longer stem can lift a plant's leaves over its neighbor's, and let it stand closer.
-fn End.best_rows(self, plant: Stalk, thrift: F64, most_lift: Int) -> Int {
-  lift = (@last_rows - bare_rows).clamp(0, most_lift)
+fn End.best_rows(self, plant: Stalk, thrift: F64, ceiling: Int) -> Int {
+  lift = max(min(@last_rows, ceiling - plant.rows()) - bare_rows, 0)
   choices = List.filled_by(9, step => plant.rows() + bare_rows + lift * step / 8)
   choices.min_by(rows => @standoff(plant, rows) + thrift * stalk.depth_of(rows))
     else panic("there are nine choices")
@@ -61,8 +73,8 @@ fn End.plant(edit self, take plant: Stalk, rows: Int) {
 }
 
 // Shares out the small plants between the larger, so that they fill the shade beneath them.
-fn planting_order(nursery: Nursery, smallest_first: [Size]) -> List<Size> {
-  small = smallest_first.filter(id => nursery.size(id) <= plants.most_one_sided)
+fn planting_order(nursery: Nursery, smallest_first: [Size], most_small: Int) -> List<Size> {
+  small = smallest_first.filter(id => nursery.size(id) <= most_small)
   large = smallest_first[small.size..]
   var order = List<Size>()
   for gap in 0..=large.size {
@@ -75,7 +87,8 @@ fn planting_order(nursery: Nursery, smallest_first: [Size]) -> List<Size> {
   order
 }
 
-fn plant_with(nursery: Nursery, garden: Garden, thrift: F64) -> Bed {
+fn plant_with(night: Log, garden: Garden, habit: Habit) -> Bed {
+  nursery = Nursery(night, garden, habit.branching)
   var left = End { inward: :right }, right = End { inward: :left }
   for tries in garden.spears {
     spear = nursery.grow_spear(tries)
@@ -90,19 +103,21 @@ fn plant_with(nursery: Nursery, garden: Garden, thrift: F64) -> Bed {
 
   by_size = garden.seedlings.sorted_by(id => -nursery.size(id))
   if by_size.first() is some(largest) {
-    centerpiece = nursery.grow(largest, :left)
-    most_lift = max(centerpiece.rows() * 3 / 5, 3 * by_size.size)
+    centerpiece = nursery.grow(largest, :left, false)
+    ceiling = max(centerpiece.rows() * 4 / 5, 22 * night.calls.size.isqrt())
+    most_small =
+      max(plants.most_one_sided, if habit.is_staked { nursery.size(largest) / 3 } else { 0 })
     for at, side in Side.all {
       edit end = if side is :left { left } else { right }
       share = List.filled_by((by_size.size - at) / 2, turn => by_size[1 + at + 2 * turn])
-      for id in planting_order(nursery, share.reversed()) {
-        plant = nursery.grow(id, side)
-        end.plant(plant, end.best_rows(plant, thrift * 0.4, most_lift))
+      for id in planting_order(nursery, share.reversed(), most_small) {
+        plant = nursery.grow(id, side, nursery.size(id) <= most_small)
+        end.plant(plant, end.best_rows(plant, habit.lifting, ceiling))
       }
     }
 
     // To lift this one would raise the whole packet, so it has to save more.
-    right.plant(centerpiece, right.best_rows(centerpiece, max(thrift, 1.0), most_lift))
+    right.plant(centerpiece, right.best_rows(centerpiece, 1.0, 2 * ceiling))
   }
 
   rows = max(left.front.size, right.front.size)
@@ -116,11 +131,14 @@ fn plant_with(nursery: Nursery, garden: Garden, thrift: F64) -> Bed {
   Bed { growth: left.growth, width, height: stalk.depth_of(rows) }
 }
 
-// Tries a few habits of growth, from lanky to sprawling, and keeps the one that best fills a
-// square.
+// How large a packet the bed needs. Staked plants are stiff, so they have to save a good deal.
+fn Bed.cost(self, habit: Habit) -> F64 {
+  (max(@width, @height) + 0.15 * (@width + @height)) * if habit.is_staked { 1.12 } else { 1.0 }
+}
+
+// Tries each habit, and keeps the one that makes the smallest packet, where the names look largest.
 pub fn plant_out(night: Log, garden: Garden) -> Bed {
-  [0.12, 0.3, 0.5, 0.9, 1.8]
-      .map(thrift => plant_with(Nursery(night, garden, thrift), garden, thrift))
-      .min_by(bed => max(bed.width, bed.height) + 0.3 * (bed.width + bed.height))
-    else panic("there are five habits")
+  best = Habit.all.min_by(habit => plant_with(night, garden, habit).cost(habit))
+    else panic("there are several habits")
+  plant_with(night, garden, best)
 }

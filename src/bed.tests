@@ -1,3 +1,4 @@
+import random
 import ./combing
 import ./log
 import ./samples { Row, night_of }
@@ -22,6 +23,19 @@ test "any log fits its bed, with one cord for each call and every name clear" (r
 
 test "so does an invented town" {
   expect_well_planted(log.read(town.invent_log(each(1..=6), each(25, 90, 300))))
+}
+
+test "so does a busy exchange, in every habit" {
+  var rng = random.new(each(1..=4)), rows = ""
+  people = each(4, 15, 60)
+  for _ in 0..150 {
+    rows.add("23:59,No. {rng.below(people)},No. {rng.below(people)},{rng.below(4) * 300}\n")
+  }
+
+  night = samples.night(rows)
+  for habit in Habit.all {
+    combing.expect_combed(plant_with(night, botany.sow(night.calls), habit).growth)
+  }
 }
 
 test "the asparagus stands apart" {

@@ -42,7 +42,7 @@ pub fn compose(night: Log, garden: Garden) -> Picture {
   height = planted.height + roots.build_board(night, needed - beside_bowl).depth
   half = max(max(needed, least_width / 2.0), min(0.36 * height, 2.0 * needed))
   board = roots.build_board(night, half - beside_bowl)
-  sky = max(planted.height + margin, 0.8 * half)
+  sky = max(planted.height + margin, 0.9 * half)
   area = Area { left: -half, top: -sky, right: half, bottom: board.depth + margin }
   Picture { bed: planted, board, area }
 }

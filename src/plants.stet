@@ -61,15 +61,19 @@ fn Nursery.add_offspring(
   for child in reverse @garden.offspring[parent] {
     if child == heir { continue }
     side = if is_one_sided { outward } else { stem.freer_side(outward) }
-    stem.add_branch(@grow(child, side), side, @thrift)
+    stem.add_branch(
+      @grow(child, side, is_one_sided or @sizes[child] <= most_one_sided),
+      side,
+      @thrift,
+    )
   }
 }
 
-// Grows a call and all that sprouted from it, leaning toward `outward`.
-pub fn Nursery.grow(self, first: Size, outward: Side) -> Stalk {
+// Grows a call and all that sprouted from it, leaning toward `outward`. If `is_one_sided`, all its
+// flowers face that way.
+pub fn Nursery.grow(self, first: Size, outward: Side, is_one_sided: Bool) -> Stalk {
   quarter = 130.0 + 9.0 * F64(@sizes[first] + first % 7)
   var stem = Stalk.new(Sway { amplitude: outward.sign * min(0.11 * quarter, 60.0), quarter }, 0.0)
-  is_one_sided = @sizes[first] <= most_one_sided
   line = @main_line(first)
   for at, id in reverse line {
     @add_offspring(edit stem, id, line.get(at + 1), outward, is_one_sided)

@@ -9,7 +9,7 @@ fn cut(take stem: Stalk) -> Growth {
 
 test "a greeting passed along rises from the foot of the stalk, with each name beside it" {
   calls = night("23:50,A,B,9\n23:51,B,C,9\n23:52,B,X,0\n23:53,C,D,9\n")
-  grown = cut(Nursery(calls, botany.sow(calls.calls), 1.0).grow(0, :left))
+  grown = cut(Nursery(calls, botany.sow(calls.calls), 1.0).grow(0, :left, false))
   expect grown.heads.sorted_by(head => -head.axil.y).map(head => head.call) == [0, 2, 1, 3]
   expect grown.names.map(line => line.text) == ["D", "C", "X", "B"]
   expect grown.details[0].text == "from C, 11:53"
@@ -28,7 +28,7 @@ test "every call gets one cord, in the same plant as its source, and combed" (ro
   calls = night_of(rows)
   garden = botany.sow(calls.calls)
   nursery = Nursery(calls, garden, 0.5)
-  plants = garden.seedlings.map(id => cut(nursery.grow(id, :right)))
+  plants = garden.seedlings.map(id => cut(nursery.grow(id, :right, id % 2 == 0)))
     + garden.spears.map(tries => cut(nursery.grow_spear(tries)))
 
   var ids = List<Size>()

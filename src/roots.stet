@@ -56,7 +56,7 @@ pub fn build_board(night: Log, half_width: F64) -> Board {
   columns = (night.calls.size / 60).isqrt().clamp(1, 8)
   row_counts = counts.map(count => count.ceil_div(columns))
   (berths, used) = allot_berths(row_counts)
-  depth = topsoil + max(max(used[0], used[1]), 0.55 * half_width)
+  depth = topsoil + max(max(used[0], used[1]), max(0.5 * half_width, 420.0))
 
   var jacks = List<Jack>()
   for person, berth in berths {

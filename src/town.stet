@@ -143,11 +143,11 @@ fn Exchange.start_greetings(edit self, calls: Int) {
   while left > 0 {
     is_relay = left == calls
     share = if is_relay {
-      (calls * 2).ceil_div(5)
+      min((calls * 2).ceil_div(5), 5 * calls.isqrt())
     } else if @rng.chance(0.35) {
       1
     } else {
-      @rng.between(2, calls / 8 + 2)
+      @rng.between(2, min(calls / 8, 2 * calls.isqrt()) + 2)
     }
 
     is_last_caller = caller == fixtures.size
