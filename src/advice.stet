@@ -32,7 +32,7 @@ fn germination(night: Log) -> Advice? {
   date = if first.at.date is some(day) { " on {clock.spoken_date(day)}" } else { "" }
   Advice {
     remark: "Germinates at {first.at.spoken()}",
-    facts: "{night.names[first.caller]} rang {night.names[first.callee]}{date} and began it all.",
+    facts: sentence("Sown when {night.names[first.caller]} rang {night.names[first.callee]}{date}"),
   }
 }
 
@@ -129,6 +129,7 @@ fn asparagus(night: Log, garden: Garden) -> Advice? {
   outcome = match tries.count(id => night.calls[id].is_answered) {
     0 => "never got through"
     1 => "got through once"
+    2 => "got through twice"
     answered => "got through {answered.with_commas()} times"
   }
 

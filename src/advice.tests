@@ -12,7 +12,7 @@ test "a night with something of everything" {
     """)
 
   expect advice_for(calls).lines() == [
-    "Germinates at 11:52 p.m. Tom rang Aunt Ida and began it all.",
+    "Germinates at 11:52 p.m. Sown when Tom rang Aunt Ida.",
     "Spreads by aunts. 2 of them made 3 of the 3 calls that passed a greeting on.",
     "Grows to 3 calls. The longest chain runs from Tom to Dr. Quill.",
     "Flowers from midnight. 2 calls opened, with 1 on the line at the stroke.",
@@ -26,7 +26,7 @@ test "a night with something of everything" {
 test "nothing is said of what the log doesn't give" {
   expect advice_for(night("")) == "Lies dormant. Nobody rang anybody.\n"
   expect advice_for(log.read("time,from,to\n2026-12-31 23:00,Dr. A,Dr. B Jr.\n")).lines() == [
-    "Germinates at 11:00 p.m. Dr. A rang Dr. B Jr. on 31 December 2026 and began it all.",
+    "Germinates at 11:00 p.m. Sown when Dr. A rang Dr. B Jr. on 31 December 2026.",
     "Does not spread. No greeting was passed on.",
     "Grows to 1 call. The longest chain runs from Dr. A to Dr. B Jr.",
     "Shy to flower. No call was answered between midnight and noon.",
@@ -96,7 +96,9 @@ test "what's said of people is true" (given: List<Row>) {
         expect text.contains("tried {other.title} {theirs.size} times")
         got_through = theirs.count(row => row.seconds() > 0)
         expect text.contains("never got through") == (got_through == 0)
-        expect text.contains("got through {got_through} times") == (got_through > 1)
+        expect text.contains("got through once") == (got_through == 1)
+        expect text.contains("got through twice") == (got_through == 2)
+        expect text.contains("got through {got_through} times") == (got_through > 2)
       }
 
       if text.contains("{person.title} kept {other.title}") {
