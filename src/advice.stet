@@ -75,10 +75,13 @@ fn spread(night: Log, garden: Garden) -> Advice? {
   }
 
   name = night.names[top.person]
-  Advice {
-    remark: sentence("Spreads by {name}"),
-    facts: "{name} made {top.count.with_commas()} {share}",
+  part = if spreaders.size == 1 {
+    "the only call that passed a greeting on."
+  } else {
+    "{top.count.with_commas()} {share}"
   }
+
+  Advice { remark: sentence("Spreads by {name}"), facts: "{name} made {part}" }
 }
 
 fn height(night: Log, garden: Garden) -> Advice? {

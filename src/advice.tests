@@ -82,7 +82,13 @@ test "what's said of people is true" (given: List<Row>) {
 
   for person in samples.Resident.all {
     if text.contains("Spreads by {person.title}") {
-      expect text.contains("{person.title} made {passed_on.count(who => who == person)} {share}")
+      part = if passed_on == [person] {
+        "the only call"
+      } else {
+        "{passed_on.count(who => who == person)} {share}"
+      }
+
+      expect text.contains("{person.title} made {part}")
     }
 
     if text.contains("{person.title} answered") {
