@@ -1,4 +1,4 @@
-// The command: it reads or invents a log of calls, and prints what's asked for.
+// The command: it reads or invents a log of calls, and prints or saves what's asked for.
 import cli
 import io
 import system
