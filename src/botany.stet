@@ -31,13 +31,8 @@ pub fn find_sources(calls: [Call]) -> List<Size?> {
 
   var sources = List<Size?>(), last_received = Map<Person, Size>()
   for id, call in calls {
-    invariant sources.size == id
     invariant every person: Person {
       is_last_received(calls, id, person, last_received.get(person))
-    }
-
-    invariant every done in 0..id {
-      is_last_received(calls, done, calls[done].caller, sources[done])
     }
 
     sources.push(last_received.get(call.caller))

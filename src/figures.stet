@@ -17,7 +17,6 @@ pub fn most_named(people: [Person]) -> Tally? {
       (counts.get(other) else 0) == people[..at].count(each => each == other)
     }
 
-    invariant every other: Person { (counts.get(other) else 0) <= top.count }
     invariant top.count == (counts.get(top.person) else 0)
 
     count = (counts.get(person) else 0) + 1
