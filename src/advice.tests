@@ -34,17 +34,23 @@ test "nothing is said of what the log doesn't give" {
   ]
 }
 
+test "large figures have commas" {
+  expect advice_for(night("23:00,A,B,0\n".repeat(1000))).contains("1,000 of 1,000 calls went")
+}
+
 // What follows is a slow model, which counts from the rows and uses nothing of the program's.
 
 fn model_source(rows: [Row], id: Int) -> Int? {
   rows[..id].find_last_where(row => row.seconds() > 0 and row.callee == rows[id].caller)
 }
 
-fn model_height(rows: [Row], id: Int) -> Int {
-  if model_source(rows, id) is some(source) { model_height(rows, source) + 1 } else { 1 }
+fn model_height(sources: [Int?], id: Int) -> Int {
+  if sources[id] is some(source) { model_height(sources, source) + 1 } else { 1 }
 }
 
-fn model_calls(count: Int) -> Text { count.with_noun("call", "calls") }
+fn model_calls(count: Int) -> Text {
+  if count == 1 { "1 call" } else { "{count.with_commas()} calls" }
+}
 
 // Returns the advice for the rows, the rows in order of time, and their positions.
 fn advised(given: [Row]) -> (Text, List<Row>, List<Int>) {
@@ -57,27 +63,32 @@ test "the times and totals are true" (first: Row, others: List<Row>) {
   minute = rows[0].minute
   expect text.starts_with("Germinates at {11 + minute / 60}:{(minute % 60).zero_pad(2)} ")
 
-  tallest = ids.map(id => model_height(rows, id)).max() else 0
+  sources = ids.map(id => model_source(rows, id))
+  tallest = ids.map(id => model_height(sources, id)).max() else 0
   expect text.contains("Grows to {model_calls(tallest)}.")
 
   unanswered = rows.count(row => row.seconds() == 0)
-  expect text.contains(". {unanswered} of {model_calls(rows.size)} went") == (unanswered > 0)
+  expect text.contains(". {unanswered.with_commas()} of {model_calls(rows.size)} went")
+    == (unanswered > 0)
 
   flowers = rows.filter(row => row.seconds() > 0 and row.minute * 60 + row.seconds() > 3600)
   at_the_stroke = flowers.count(row => row.minute <= 60)
   expect text.contains(". {model_calls(flowers.size)} opened") == (flowers.size > 0)
-  expect text.contains("with {at_the_stroke} on the line") == (at_the_stroke > 0)
+  expect text.contains("with {at_the_stroke.with_commas()} on the line") == (at_the_stroke > 0)
 }
 
 test "what's said of people is true" (given: List<Row>) {
   (text, rows, ids) = advised(given)
   answered = ids.filter(id => rows[id].seconds() > 0)
-  passed_on = answered.filter(id => model_source(rows, id) is not none).map(id => rows[id].caller)
-  barren = answered.filter(id => ids.all(other => model_source(rows, other) != id))
+  sources = ids.map(id => model_source(rows, id))
+  passed_on = answered.filter(id => sources[id] is not none).map(id => rows[id].caller)
+  barren = answered.filter(id => sources.all(source => source != id))
   share = "of the {model_calls(passed_on.size)} that"
   expect text.contains("Spreads by") == (passed_on.size > 0)
   if text.contains("Spreads by aunts") {
-    expect text.contains("2 of them made {passed_on.count(who => who is :mabel | :ida)} {share}")
+    expect text.contains(
+      "2 of them made {passed_on.count(who => who is :mabel | :ida).with_commas()} {share}"
+    )
   }
 
   for person in samples.Resident.all {
@@ -85,7 +96,7 @@ test "what's said of people is true" (given: List<Row>) {
       part = if passed_on == [person] {
         "the only call"
       } else {
-        "{passed_on.count(who => who == person)} {share}"
+        "{passed_on.count(who => who == person).with_commas()} {share}"
       }
 
       expect text.contains("{person.title} made {part}")
@@ -99,12 +110,12 @@ test "what's said of people is true" (given: List<Row>) {
     for other in samples.Resident.all {
       theirs = rows.filter(row => row.caller == person and row.callee == other)
       if text.contains("{person.title} tried {other.title}") {
-        expect text.contains("tried {other.title} {theirs.size} times")
+        expect text.contains("tried {other.title} {theirs.size.with_commas()} times")
         got_through = theirs.count(row => row.seconds() > 0)
         expect text.contains("never got through") == (got_through == 0)
         expect text.contains("got through once") == (got_through == 1)
         expect text.contains("got through twice") == (got_through == 2)
-        expect text.contains("got through {got_through} times") == (got_through > 2)
+        expect text.contains("got through {got_through.with_commas()} times") == (got_through > 2)
       }
 
       if text.contains("{person.title} kept {other.title}") {
