@@ -5,8 +5,10 @@ import ./samples { Row, night_of }
 import ./town
 
 fn expect_well_planted(night: Log) {
-  bed = plant_out(night, botany.sow(night.calls))
+  garden = botany.sow(night.calls)
+  bed = plant_out(night, garden)
   combing.expect_combed(bed.growth)
+  combing.expect_tied(bed.growth, garden)
   expect bed.growth.cords.map(cord => cord.call).sorted()
     == List.filled_by(night.calls.size, id => id)
   expect bed.growth.cords.all(cord => cord.end().at.y.abs() < 0.001)
@@ -33,8 +35,11 @@ test "so does a busy exchange, in every habit" {
   }
 
   night = samples.night(rows)
+  garden = botany.sow(night.calls)
   for habit in Habit.all {
-    combing.expect_combed(plant_with(night, botany.sow(night.calls), habit).growth)
+    grown = plant_with(night, garden, habit).growth
+    combing.expect_combed(grown)
+    combing.expect_tied(grown, garden)
   }
 }
 

@@ -1,4 +1,5 @@
 // What the tests expect of anything that has been combed.
+import ./botany { Garden }
 import ./geometry { Area }
 import ./growth { Cord, Growth }
 
@@ -32,4 +33,48 @@ pub fn expect_combed(grown: Growth) {
 
     y += 5.0
   }
+}
+
+// A call and all that sprouted from it, in order.
+fn family_of(garden: Garden, first: Size) -> List<Size> {
+  var family: List<Size> = [first], done = 0
+  while done < family.size {
+    family.extend(garden.offspring[family[done]])
+    done += 1
+  }
+
+  family.sorted()
+}
+
+// The calls whose cords are between `left` and `right` at height y, in order.
+fn calls_between(grown: Growth, left: F64, right: F64, y: F64) -> List<Size> {
+  grown.cords
+    .filter(cord => x_at(cord, y) is some(x) and left <= x <= right)
+    .map(cord => cord.call)
+    .sorted()
+}
+
+// Reads what sprouted from what as a reader would, by which cords each piece of twine goes around.
+pub fn expect_tied(grown: Growth, garden: Garden) {
+  heads = Map.of(grown.heads, head => (head.call, head))
+  var parents = List<Size>()
+  for twine in grown.ties {
+    left = twine.left
+    held = calls_between(grown, left.x - 2.0, left.x + twine.width + 2.0, left.y)
+    expect held.size >= 2
+    parents.push(held[0])
+    expect held == family_of(garden, held[0])
+
+    // The twine is just below the first call's flower, and the rest flower higher up.
+    axil = heads[held[0]].axil
+    expect 0.0 < left.y - axil.y < 20.0
+    expect min((left.x - axil.x).abs(), (left.x + twine.width - axil.x).abs()) < 10.0
+    expect held[1..].all(id => heads[id].axil.y < axil.y)
+
+    // From there to the soil they're one stem, with no gap and no other cord among them.
+    feet = grown.cords.filter(cord => held.has(cord.call)).map(cord => cord.end().at.x).sorted()
+    for at in 1..feet.size { expect feet[at] - feet[at - 1] < 4.1 }
+  }
+
+  expect parents.sorted() == heads.keys().filter(id => not garden.offspring[id].is_empty()).sorted()
 }

@@ -49,24 +49,10 @@ fn Nursery.main_line(self, first: Size) -> List<Size> {
   line
 }
 
-// Adds a branch for each call that sprouted from `parent`, apart from the one that carries on up.
-fn Nursery.add_offspring(
-  self,
-  edit stem: Stalk,
-  parent: Size,
-  heir: Size?,
-  outward: Side,
-  is_one_sided: Bool,
-) {
-  for child in reverse @garden.offspring[parent] {
-    if child == heir { continue }
-    side = if is_one_sided { outward } else { stem.freer_side(outward) }
-    stem.add_branch(
-      @grow(child, side, is_one_sided or @sizes[child] <= most_one_sided),
-      side,
-      @thrift,
-    )
-  }
+// Adds a call and all that sprouted from it, as a branch on one side of `stem`.
+fn Nursery.add_branch(self, edit stem: Stalk, first: Size, side: Side, is_one_sided: Bool) {
+  branch = @grow(first, side, is_one_sided or @sizes[first] <= most_one_sided)
+  stem.add_branch(branch, side, @thrift)
 }
 
 // Grows a call and all that sprouted from it, leaning toward `outward`. If `is_one_sided`, all its
@@ -76,7 +62,12 @@ pub fn Nursery.grow(self, first: Size, outward: Side, is_one_sided: Bool) -> Sta
   var stem = Stalk.new(Sway { amplitude: outward.sign * min(0.11 * quarter, 60.0), quarter }, 0.0)
   line = @main_line(first)
   for at, id in reverse line {
-    @add_offspring(edit stem, id, line.get(at + 1), outward, is_one_sided)
+    for child in reverse @garden.offspring[id] {
+      if child == line.get(at + 1) { continue }
+      side = if is_one_sided { outward } else { stem.freer_side(outward) }
+      @add_branch(edit stem, child, side, is_one_sided)
+    }
+
     stem.add_flower(@sprig(id), if is_one_sided { outward } else { stem.freer_side(outward) })
     stem.tie()
   }
@@ -95,12 +86,15 @@ pub fn Nursery.grow_spear(self, tries: [Size]) -> Stalk {
 
   widest_gap = max(150 / tries.size, 2)
   for from_tip, id in tries.reversed() {
+    side = stem.freer_side(:left)
     if @night.calls[id].is_answered {
-      @add_offspring(edit stem, id, none, :left, false)
-      stem.add_flower(@sprig(id), stem.freer_side(:left))
+      // Its family keeps to one side, so that twine can go around it and leave the other tries out.
+      for child in reverse @garden.offspring[id] { @add_branch(edit stem, child, side, false) }
+      stem.add_flower(@sprig(id), side)
+      stem.tie_outermost(@sizes[id], side)
     } else {
       // The scales crowd together toward the tip.
-      stem.add_scale(id, stem.freer_side(:left), min(1 + from_tip * from_tip / 5, widest_gap))
+      stem.add_scale(id, side, min(1 + from_tip * from_tip / 5, widest_gap))
     }
   }
 

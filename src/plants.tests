@@ -24,8 +24,7 @@ test "a spear has a scale for each try, and one heading" {
     == ["Mr. Finch", "tried Miss Lark 11 times"]
 }
 
-test "every call gets one cord, in the same plant as its source, and combed" (rows: List<Row>) {
-  calls = night_of(rows)
+fn expect_well_grown(calls: Log) {
   garden = botany.sow(calls.calls)
   nursery = Nursery(calls, garden, 0.5)
   plants = garden.seedlings.map(id => cut(nursery.grow(id, :right, id % 2 == 0)))
@@ -34,10 +33,41 @@ test "every call gets one cord, in the same plant as its source, and combed" (ro
   var ids = List<Size>()
   for grown in plants {
     combing.expect_combed(grown)
+    combing.expect_tied(grown, garden)
     family = grown.cords.map(cord => cord.call)
     expect family.all(id => garden.offspring[id].all(child => family.has(child)))
     ids.append(family)
   }
 
   expect ids.sorted() == List.filled_by(calls.calls.size, id => id)
+}
+
+test "every call gets one cord, tied to its source's, and combed" (rows: List<Row>) {
+  expect_well_grown(night_of(rows))
+}
+
+test "so it does in every family of seven calls" {
+  // The digits of `shape` choose which earlier call each one sprouts from.
+  for shape in 0..720 {
+    var rows = "23:50,Ann,No. 0,60\n", digits = shape
+    for id in 1..7 {
+      rows.add("23:50,No. {digits % id},No. {id},60\n")
+      digits /= id
+    }
+
+    expect_well_grown(night(rows))
+  }
+}
+
+test "a try that gets through is tied to what sprouted from it, and to no other try" {
+  tries = "23:50,Mr. Finch,Miss Lark,0\n"
+  got_through = "23:50,Mr. Finch,Miss Lark,600\n"
+  earlier = each(0, 3, 10)
+  passed_on = each(
+    "23:50,Miss Lark,Ann,300\n",
+    "23:50,Miss Lark,Ann,300\n23:50,Ann,Bo,9\n23:50,Miss Lark,Cy,0\n23:50,Miss Lark,Di,9\n",
+  )
+
+  family = (got_through + passed_on).repeat(each(1, 2))
+  expect_well_grown(night(tries.repeat(earlier) + family + tries.repeat(10 - earlier)))
 }

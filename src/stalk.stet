@@ -139,12 +139,17 @@ pub fn Stalk.add_scale(edit self, call: Size, side: Side, gap: Int) {
   @join(Head { call, form: :scale, side, center, axil }, 0.0, row + 3)
 }
 
-// Ties twine around all the cords so far, if there's more than one.
-pub fn Stalk.tie(edit self) {
-  if @growth.cords.size < 2 { return }
-  (left, right) = (@flanks[Int(Side.left)].edge, @flanks[Int(Side.right)].edge)
-  @growth.ties.push(Tie { left: @sway.knot(-left, depth_of(@last_join)).at, width: left + right })
+// Ties twine around the outermost `count` cords on one side, if that's more than one.
+pub fn Stalk.tie_outermost(edit self, count: Int, side: Side) {
+  if count < 2 { return }
+  width = F64(count - 1) * lane_width
+  edge = @flanks[Int(side)].edge
+  left_lane = if side is :left { -edge } else { edge - width }
+  @growth.ties.push(Tie { left: @sway.knot(left_lane, depth_of(@last_join)).at, width })
 }
+
+// Ties twine around all the cords so far.
+pub fn Stalk.tie(edit self) { @tie_outermost(@growth.cords.size, :left) }
 
 // Runs every cord down to `row`, and gives up all that has grown.
 pub fn Stalk.cut(take self, row: Int) -> Growth {
