@@ -111,7 +111,7 @@ pub fn Picture.svg(self, night: Log, garden: Garden) -> Html {
     {flowers.spears(@bed.growth.heads.filter(head => head.form is :scale))}
     {scenery.soil(@area)}
     {@board.jacks.map(jack => cords.jack(jack))}{calls}
-    <g fill="none" stroke-linecap="round">{@bed.growth.ties.map(twine => flowers.tie(twine))}</g>
+    <g class="twine" fill="none" stroke-linecap="round">{@bed.growth.ties.map(twine => flowers.tie(twine))}</g>
     {lines("names", inks.cream, @bed.growth.names + @board.jacks.map(jack => jack.name))}
     {lines("details", inks.paper, @bed.growth.details)}
     """
