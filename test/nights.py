@@ -18,6 +18,24 @@ class Call:
     def __repr__(self):
         return f"{self.caller} to {self.callee} at {self.at}"
 
+    def dial(self):
+        return self.at.strftime("%I:%M").lstrip("0")
+
+    def caption(self):
+        hours, rest = divmod(self.seconds, 3600)
+        units = zip((hours, *divmod(rest, 60)), ("hour", "minute", "second"))
+        length = " ".join(f"{count:,} {unit}{'s' * (count > 1)}" for count, unit in units if count)
+        half = "a.m." if self.at.hour < 12 else "p.m."
+        return f"{self.caller} to {self.callee} at {self.dial()} {half}, {length or 'no answer'}"
+
+    def bloom(self):
+        if not self.seconds:
+            return "bud"
+        last_second = self.at + timedelta(seconds=self.seconds - 1)
+        if last_second.date() != (self.at - timedelta(seconds=1)).date():
+            return "gilded"
+        return "open" if self.at.hour < 12 else "furled"
+
     def family(self):
         members = [self]
         for member in members:

@@ -47,6 +47,10 @@ def box(text):
     return x, y - 0.8 * size, x + width, y + 0.22 * size
 
 
+def overlap(a, b):
+    return a[0] < b[2] and b[0] < a[2] and a[1] < b[3] and b[1] < a[3]
+
+
 def cells(left, top, right, bottom):
     return [(x, y) for x in range(int(left // CELL), int(right // CELL) + 1)
             for y in range(int(top // CELL), int(bottom // CELL) + 1)]
@@ -61,8 +65,7 @@ def boxes_by_cell(texts, window):
         assert float(text.get("font-size")) >= 17, text.text
         assert x < left and right < x + width and y < top and bottom < y + height, text.text
         for cell in cells(*area):
-            assert not any(left < r and l < right and top < b and t < bottom
-                           for l, t, r, b in grid[cell]), f"{text.text} is overprinted"
+            assert not any(overlap(area, other) for other in grid[cell]), f"{text.text} is covered"
             grid[cell].append(area)
     return grid
 
@@ -72,6 +75,7 @@ class Cord:
 
     def __init__(self, call, group):
         self.call, self.group, self.head = call, group, group[-1]
+        self.is_scale = self.head.get("href") == "#scale"
         [path] = of_class(group, "cord")[0].findall(f"{SVG}path")
         self.curves = curves(path.get("d"))
         self.stem = [curve for curve in self.curves if len(curve) == 4]
@@ -92,21 +96,87 @@ def check_ends(picture, cords, names):
     owner = {(float(socket.get("cx")), float(socket.get("cy"))): name
              for name, jack in zip(jack_names, of_class(picture, "jack"), strict=True)
              for socket in jack.iter(f"{SVG}circle")}
-    tip_names = defaultdict(list)
-    for text in names:
-        for cell in cells(*box(text)):
-            tip_names[cell].append(text)
-
+    assert len(set(jack_names)) == len(jack_names)
     for cord in cords:
         call, tip = cord.call, cord.tip
         assert owner[cord.curves[0][0]] == call.caller, call
         assert call.callee in [owner.get(curve[-1]) for curve in cord.curves], call
         assert tip[1] < 0 and math.dist(tip, points(cord.head.get("transform"))[0]) < 0.2, call
-        assert (cord.head.get("class") == "bud") == (call.seconds == 0), call
-        if cord.head.get("href") != "#scale":
-            nearby = [text for cell in cells(tip[0] - 50, tip[1] - 10, tip[0] + 50, tip[1])
-                      for text in tip_names[cell] if abs(float(text.get("y")) - tip[1]) < 10]
-            assert call.callee in [text.text for text in nearby], call
+        assert cord.group.find(f"{SVG}title").text == call.caption(), call
+
+
+def check_colors(picture, cords, names):
+    """Below the soil, a cord is the color of its caller's jack."""
+    jack_names = [text.text for text in names if float(text.get("y")) > 0]
+    colors = {name: jack[1].get("stroke")
+              for name, jack in zip(jack_names, of_class(picture, "jack"))}
+    assert len(set(colors.values())) == min(len(colors), 9)
+    below = {f"url(#{paint.get('id')})": paint[0].get("stop-color")
+             for paint in picture.iter(f"{SVG}linearGradient")}
+    for cord in cords:
+        assert below[of_class(cord.group, "cord")[0].get("stroke")] == colors[cord.call.caller]
+
+
+def check_blooms(cords):
+    """Each tip is drawn with the shape that its call has earned."""
+    corollas = ["#mallow", "#daisy", "#poppy"]
+    shapes = {"bud": [["#bud"]], "furled": [["#furled"]], "open": [[each] for each in corollas],
+              "gilded": [["#glory", each] for each in corollas]}
+    for cord in cords:
+        call = cord.call
+        assert cord.head.get("class") == call.bloom(), call
+        assert cord.is_scale == bool(call.spear and not call.seconds), call
+        assert cord.is_scale or [use.get("href") for use in cord.head] in shapes[call.bloom()], call
+
+
+def check_labels(cords, names, details):
+    """Each flower and each spear has its own name and small print, and there are no others."""
+    unread = {text for text in names + details if float(text.get("y")) < 0}
+    by_cell = defaultdict(set)
+    for text in unread:
+        for cell in cells(*box(text)):
+            by_cell[cell].add(text)
+
+    def read(area):
+        found = {text for cell in cells(*area) for text in by_cell[cell]
+                 if overlap(box(text), area)}
+        assert found <= unread
+        unread.difference_update(found)
+        return [text.text for text in sorted(found, key=lambda text: float(text.get("y")))]
+
+    for cord in cords:
+        call, (x, y) = cord.call, cord.tip
+        if not cord.is_scale:
+            label = read((x - 48, y - 10, x + 48, y + 10))
+            assert label == [call.callee, f"from {call.caller}, {call.dial()}"], call
+
+    # What's left is the headings, each of which is straight above its spear.
+    for first in {cord.call.spear[0] for cord in cords if cord.call.spear}:
+        members = {member for call in first.spear for member in call.family()}
+        feet = [cord.foot[0] for cord in cords if cord.call in members]
+        above = [text for text in unread
+                 if min(feet) - 1 < (box(text)[0] + box(text)[2]) / 2 < max(feet) + 1]
+        unread.difference_update(above)
+        heading = [text.text for text in sorted(above, key=lambda text: float(text.get("y")))]
+        assert heading == [first.caller, f"tried {first.callee} {len(first.spear):,} times"], first
+    assert not unread
+
+
+def check_wrapper(packet, log, calls):
+    """The totals are true, and all of the advice is printed, in two columns that keep apart."""
+    texts = [text.text for text in packet.iter(f"{SVG}text")]
+    people = {name for call in calls for name in (call.caller, call.callee)}
+    for count, noun in [(len(calls), "CALL"), (len(people), "NAME")]:
+        assert texts[texts.index(noun + "S" * (count != 1)) - 1] == f"{count:,}"
+
+    lines = run("-", "--print", "advice", log=log).splitlines()
+    printed = sorted(of_class(packet, "advice")[0].iter(f"{SVG}text"), key=lambda text: box(text)[1])
+    for left, right, expected in [(100, 1000, lines[0::2]), (1000, 1901, lines[1::2])]:
+        column = [text for text in printed if left < box(text)[0] < right]
+        words = "".join(text.text for text in column)
+        assert words.replace(" ", "") == "".join(expected).replace(" ", ""), expected
+        assert all(box(text)[2] < right for text in column), expected
+        assert all(box(upper)[3] < box(lower)[1] for upper, lower in zip(column, column[1:]))
 
 
 def check_leaves(cords):
@@ -146,11 +216,17 @@ def check_twine(picture, cords, most):
 
 
 def check(log, is_large=False):
-    [picture] = of_class(tree.fromstring(run("-", log=log)), "picture")
+    packet, calls = tree.fromstring(run("-", log=log)), read_log(log)
+    [picture] = of_class(packet, "picture")
     names, details = (list(of_class(picture, kind)[0]) for kind in ("names", "details"))
+    assert all(text.get("font-size") == "25" for text in names)
     grid = boxes_by_cell(names + details, picture.find(f"{SVG}clipPath/{SVG}rect"))
-    cords = [Cord(*both) for both in zip(read_log(log), of_class(picture, "call"), strict=True)]
+    cords = [Cord(*both) for both in zip(calls, of_class(picture, "call"), strict=True)]
     check_ends(picture, cords, names)
+    check_colors(picture, cords, names)
+    check_blooms(cords)
+    check_labels(cords, names, details)
+    check_wrapper(packet, log, calls)
     check_leaves(cords)
     check_names_are_clear(cords, grid, 1 if is_large else 24)
     check_twine(picture, cords, 30 if is_large else 1000)
@@ -163,6 +239,7 @@ for seed, calls in [(1, 0), (1, 1), (2, 9), (1, 72), (3, 72), (4, 400)]:
     check(run("--seed", str(seed), "--calls", str(calls), "--print", "log"))
 
 check(log_of(30, lambda n: f"{'<Zoë & Co> ' * (n % 9)}A,花子 {n % 4},{n % 3 * 9000}"))
+check(log_of(3, lambda n: f"{'Wolverhampton' * 9}{n},{'Wolverhampton' * 9}{n + 1},9"))
 check(log_of(40, lambda n: f"Finch,Lark,{n % 8 // 7}" if n % 2 else f"Lark,No. {n},60"))
 check(run("--calls", "10000", "--print", "log"), is_large=True)
 check(log_of(2000, lambda n: f"No. {n},No. {n + 1},9"), is_large=True)
