@@ -36,6 +36,13 @@ class Call:
             return "gilded"
         return "open" if self.at.hour < 12 else "furled"
 
+    def plant(self):
+        """The call that began its plant, which on a spear is the first try."""
+        call = self
+        while call.source and not call.spear:
+            call = call.source
+        return call.spear[0] if call.spear else call
+
     def family(self):
         members = [self]
         for member in members:

@@ -11,6 +11,8 @@ from nights import log_of, random_log, read_log
 
 SVG = "{http://www.w3.org/2000/svg}"
 CELL = 200
+ROUNDING = 0.1  # Positions are written to a tenth of a unit.
+FLOWER_RADIUS = 31  # As it's drawn in flowers.svg.
 
 
 def run(*arguments, log=None):
@@ -56,14 +58,19 @@ def cells(left, top, right, bottom):
             for y in range(int(top // CELL), int(bottom // CELL) + 1)]
 
 
-def boxes_by_cell(texts, window):
-    """Checks that the texts are full size, in the window and apart, and indexes their boxes."""
+def is_in_window(area, picture):
+    window = picture.find(f"{SVG}clipPath/{SVG}rect")
     x, y, width, height = (float(window.get(name)) for name in ("x", "y", "width", "height"))
+    return x < area[0] and area[2] < x + width and y < area[1] and area[3] < y + height
+
+
+def boxes_by_cell(texts, picture):
+    """Checks that the texts are full size, in the window and apart, and indexes their boxes."""
     grid = defaultdict(list)
     for text in texts:
-        left, top, right, bottom = area = box(text)
+        area = box(text)
         assert float(text.get("font-size")) >= 17, text.text
-        assert x < left and right < x + width and y < top and bottom < y + height, text.text
+        assert is_in_window(area, picture), text.text
         for cell in cells(*area):
             assert not any(overlap(area, other) for other in grid[cell]), f"{text.text} is covered"
             grid[cell].append(area)
@@ -80,6 +87,19 @@ class Cord:
         self.curves = curves(path.get("d"))
         self.stem = [curve for curve in self.curves if len(curve) == 4]
         self.foot, self.tip = self.stem[0][0], self.stem[-1][-1]
+
+    def flower_area(self):
+        radius = FLOWER_RADIUS * float(re.search(r"scale\((.*)\)", self.head.get("transform"))[1])
+        x, y = self.tip
+        return x - radius, y - radius, x + radius, y + radius
+
+    def leaf_area(self, outline):
+        [leaf] = of_class(self.group, "leaf")
+        assert leaf.get("href") == "#leaf"
+        transform = re.fullmatch(r"translate\(([^)]*)\)scale\(([^)]*)\)", leaf.get("transform"))
+        [(x, y)], [(stretch, breadth)] = map(points, transform.groups())
+        xs, ys = zip(*((x + stretch * along, y + breadth * across) for along, across in outline))
+        return min(xs), min(ys), max(xs), max(ys)
 
     def x_at(self, y):
         """Where it is at a height above the soil, or None if it doesn't get that high."""
@@ -179,12 +199,62 @@ def check_wrapper(packet, log, calls):
         assert all(box(upper)[3] < box(lower)[1] for upper, lower in zip(column, column[1:]))
 
 
-def check_leaves(cords):
-    leaves = [(cord.call.seconds, abs(points(leaf.get("transform"))[1][0]))
-              for cord in cords for leaf in of_class(cord.group, "leaf")]
-    lengths = [length for _, length in sorted(leaves)]
-    assert lengths == sorted(lengths)
-    assert len(leaves) == sum(cord.call.seconds > 0 for cord in cords)
+def leaves_of(picture, cords):
+    """The box around each leaf as it's drawn, by its cord."""
+    outline = points(picture.find(f".//{SVG}g[@id='leaf']/{SVG}path").get("d"))
+    return {cord: cord.leaf_area(outline) for cord in cords if of_class(cord.group, "leaf")}
+
+
+def check_leaf_lengths(cords, leaves):
+    assert set(leaves) == {cord for cord in cords if cord.call.seconds}
+    talks = sorted((cord.call.seconds, round(right - left, 1))
+                   for cord, (left, _, right, _) in leaves.items())
+    for (shorter, its_leaf), (longer, other_leaf) in zip(talks, talks[1:]):
+        assert its_leaf <= other_leaf
+        # Well within the scale, twice the talk makes a difference that can be seen.
+        assert its_leaf + 10 < other_leaf or not 30 <= shorter <= longer / 2 <= 3600
+
+
+def check_room(picture, cords, leaves, grid):
+    """Flowers and leaves are in the window, and touch no name and no other call's flower or leaf."""
+    flowers = [(cord, cord.flower_area()) for cord in cords if not cord.is_scale]
+    taken = defaultdict(list)
+    for cord, (left, top, right, bottom) in flowers + list(leaves.items()):
+        area = left + ROUNDING, top + ROUNDING, right - ROUNDING, bottom - ROUNDING
+        assert is_in_window(area, picture) and bottom < 0, cord.call
+        for cell in cells(*area):
+            assert not any(overlap(area, label) for label in grid.get(cell, [])), cord.call
+            for owner, other in taken[cell]:
+                assert owner is cord or not overlap(area, other), (cord.call, owner.call)
+            taken[cell].append((cord, area))
+
+
+def check_stems(cords, leaves):
+    """Above the soil no cords cross, and only its own stalk touches a leaf or a flower."""
+    cords = sorted(cords, key=lambda cord: cord.foot[0])
+    for y in range(0, int(min((cord.tip[1] for cord in cords), default=0)), -12):
+        xs = [x for cord in cords if (x := cord.x_at(y)) is not None]
+        assert all(left + 1 < right for left, right in zip(xs, xs[1:])), f"cords cross at {y}"
+
+    plants = {cord: cord.call.plant() for cord in cords}
+    flowers = [(cord, cord.flower_area()) for cord in cords if not cord.is_scale]
+    for cord, (left, top, right, bottom) in flowers + list(leaves.items()):
+        outward = cord.tip[0] - cord.x_at(cord.tip[1] + 50)
+        for other in cords:
+            # A spear's scales are part of its stalk, and may lap the foot of a leaf.
+            is_stalk = other.is_scale or (other.foot[0] - cord.foot[0]) * outward <= 0
+            if not (is_stalk and plants[other] is plants[cord]):
+                xs = [other.x_at(y) for y in (top, (top + bottom) / 2, bottom)]
+                assert not any(x is not None and left < x < right for x in xs), cord.call
+
+
+def check_asparagus_is_apart(cords, leaves):
+    """A path runs between the spears and the other plants, from the soil to the sky."""
+    spears, others = [], []
+    for cord in cords:
+        xs = [cord.foot[0], cord.tip[0], *leaves.get(cord, [])[::2]]
+        (spears if cord.call.plant().spear else others).extend(xs)
+    assert not (spears and others) or max(others) + 70 < min(spears)
 
 
 def check_names_are_clear(cords, grid, samples_per_curve):
@@ -220,16 +290,21 @@ def check(log, is_large=False):
     [picture] = of_class(packet, "picture")
     names, details = (list(of_class(picture, kind)[0]) for kind in ("names", "details"))
     assert all(text.get("font-size") == "25" for text in names)
-    grid = boxes_by_cell(names + details, picture.find(f"{SVG}clipPath/{SVG}rect"))
+    grid = boxes_by_cell(names + details, picture)
     cords = [Cord(*both) for both in zip(calls, of_class(picture, "call"), strict=True)]
     check_ends(picture, cords, names)
     check_colors(picture, cords, names)
     check_blooms(cords)
     check_labels(cords, names, details)
     check_wrapper(packet, log, calls)
-    check_leaves(cords)
+    leaves = leaves_of(picture, cords)
+    check_leaf_lengths(cords, leaves)
+    check_room(picture, cords, leaves, grid)
+    check_asparagus_is_apart(cords, leaves)
     check_names_are_clear(cords, grid, 1 if is_large else 24)
     check_twine(picture, cords, 30 if is_large else 1000)
+    if not is_large:
+        check_stems(cords, leaves)
 
 
 for seed in range(30):
