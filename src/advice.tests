@@ -1,4 +1,5 @@
-import ./samples { Row, night, night_of, written_out }
+import random
+import ./samples { Resident, Row, night, night_of, written_out }
 
 fn advice_for(calls: Log) -> Text { as_text(advise(calls, botany.sow(calls.calls))) }
 
@@ -38,89 +39,197 @@ test "large figures have commas" {
   expect advice_for(night("23:00,A,B,0\n".repeat(1000))).contains("1,000 of 1,000 calls went")
 }
 
-// What follows is a slow model, which counts from the rows and uses nothing of the program's.
+test "a kind of person is known by a name's first word" {
+  (first, second, kind) = each(
+    ("Auntie A", "AUNTY B", "aunts"),
+    ("Uncle A", "uncle B", "uncles"),
+    ("Cousin A", "Cousin B", "cousins"),
+    ("Granny A", "Grandma B", "grandmothers"),
+    ("Nurse A", "Nurse B", "nurses"),
+    ("Dr A", "Doctor B", "doctors"),
+    ("Rev. A", "Reverend B", "the clergy"),
+    ("Aunt A", "Auntley B", "Aunt A"),
+    ("Aunt A", "Uncle B", "Aunt A"),
+  )
 
-fn model_source(rows: [Row], id: Int) -> Int? {
-  rows[..id].find_last_where(row => row.seconds() > 0 and row.callee == rows[id].caller)
+  calls = night(
+    "23:50,Tom,{first},9\n23:51,{first},Bo,9\n23:52,{first},{second},9\n23:53,{second},Bo,9\n"
+  )
+  expect advice_for(calls).contains("Spreads by {kind}. ")
 }
 
-fn model_height(sources: [Int?], id: Int) -> Int {
-  if sources[id] is some(source) { model_height(sources, source) + 1 } else { 1 }
+// What follows is a slow model, which works from the rows and uses nothing of the program's. For
+// each line of advice it lists all that could truly be said, which is several things if there's a
+// tie, and nothing if the line should be left out.
+
+// The rows are in order of time.
+data Model { rows: List<Row>, ids: List<Int>, sources: List<Int?> }
+
+fn Model.new(given: [Row]) -> Model {
+  rows = written_out(given).sorted_by(row => row.minute)
+  ids = List.filled_by(rows.size, id => id)
+  sources = ids.map(id => {
+    rows[..id].find_last_where(row => row.seconds() > 0 and row.callee == rows[id].caller)
+  })
+
+  Model { rows, ids, sources }
 }
 
 fn model_calls(count: Int) -> Text {
   if count == 1 { "1 call" } else { "{count.with_commas()} calls" }
 }
 
-// Returns the advice for the rows, the rows in order of time, and their positions.
-fn advised(given: [Row]) -> (Text, List<Row>, List<Int>) {
-  rows = written_out(given).sorted_by(row => row.minute)
-  (advice_for(night_of(given)), rows, List.filled_by(rows.size, id => id))
+// All those who are named most often, with how often.
+fn commonest(people: [Resident]) -> List<(Resident, Int)> {
+  tallies = Resident.all.map(person => (person, people.count(each => each == person)))
+  tallies.filter(((_, count)) => count > 0 and tallies.all(((_, other)) => other <= count))
 }
 
-test "the times and totals are true" (first: Row, others: List<Row>) {
-  (text, rows, ids) = advised([first] + others)
-  minute = rows[0].minute
-  expect text.starts_with("Germinates at {11 + minute / 60}:{(minute % 60).zero_pad(2)} ")
-
-  sources = ids.map(id => model_source(rows, id))
-  tallest = ids.map(id => model_height(sources, id)).max() else 0
-  expect text.contains("Grows to {model_calls(tallest)}.")
-
-  unanswered = rows.count(row => row.seconds() == 0)
-  expect text.contains(". {unanswered.with_commas()} of {model_calls(rows.size)} went")
-    == (unanswered > 0)
-
-  flowers = rows.filter(row => row.seconds() > 0 and row.minute * 60 + row.seconds() > 3600)
-  at_the_stroke = flowers.count(row => row.minute <= 60)
-  expect text.contains(". {model_calls(flowers.size)} opened") == (flowers.size > 0)
-  expect text.contains("with {at_the_stroke.with_commas()} on the line") == (at_the_stroke > 0)
+fn Model.germination(self) -> List<Text> {
+  Row { minute, caller, callee, .. } = @rows[0]
+  time =
+    "{11 + minute / 60}:{(minute % 60).zero_pad(2)} {if minute < 60 { "p.m." } else { "a.m." }}"
+  ["Germinates at {time} Sown when {caller.title} rang {callee.title}."]
 }
 
-test "what's said of people is true" (given: List<Row>) {
-  (text, rows, ids) = advised(given)
-  answered = ids.filter(id => rows[id].seconds() > 0)
-  sources = ids.map(id => model_source(rows, id))
-  passed_on = answered.filter(id => sources[id] is not none).map(id => rows[id].caller)
-  barren = answered.filter(id => sources.all(source => source != id))
-  share = "of the {model_calls(passed_on.size)} that"
-  expect text.contains("Spreads by") == (passed_on.size > 0)
-  if text.contains("Spreads by aunts") {
-    expect text.contains(
-      "2 of them made {passed_on.count(who => who is :mabel | :ida).with_commas()} {share}"
-    )
+fn Model.spread(self) -> List<Text> {
+  passed_on = @ids
+    .filter(id => @rows[id].seconds() > 0 and @sources[id] is not none)
+    .map(id => @rows[id].caller)
+  if passed_on.is_empty() { return ["Does not spread. No greeting was passed on."] }
+  share = "of the {model_calls(passed_on.size)} that passed a greeting on."
+  commonest(passed_on).map(((person, count)) => {
+    theirs = passed_on.filter(other => other.kind == person.kind)
+    if person.kind is some(kind) and theirs.size > count {
+      "Spreads by {kind}. 2 of them made {theirs.size.with_commas()} {share}"
+    } else if passed_on.size == 1 {
+      "Spreads by {person.title}. {person.title} made the only call that passed a greeting on."
+    } else {
+      "Spreads by {person.title}. {person.title} made {count.with_commas()} {share}"
+    }
+  })
+}
+
+fn Model.height(self) -> List<Text> {
+  chains = @ids.map(last => {
+    var first = last, length = 1
+    while @sources[first] is some(source) {
+      first = source
+      length += 1
+    }
+
+    (length, "{@rows[first].caller.title} to {@rows[last].callee.title}")
+  })
+
+  most = chains.map(chain => chain.0).max() else 0
+  remark = "Grows to {model_calls(most)}.{if most > 9 { " Stake well." } else { "" }}"
+  chains
+    .filter(chain => chain.0 == most)
+    .map(((_, ends)) => "{remark} The longest chain runs from {ends}.")
+}
+
+fn Model.flowering(self) -> List<Text> {
+  flowers = @rows.filter(row => row.seconds() > 0 and row.minute * 60 + row.seconds() > 3600)
+  if flowers.is_empty() {
+    return ["Shy to flower. No call was answered between midnight and noon."]
   }
 
-  for person in samples.Resident.all {
-    if text.contains("Spreads by {person.title}") {
-      part = if passed_on == [person] {
-        "the only call"
+  opened = "Flowers from midnight. {model_calls(flowers.size)} opened"
+  match flowers.count(row => row.minute <= 60) {
+    0 => ["{opened}."]
+    count => ["{opened}, with {count.with_commas()} on the line at the stroke."]
+  }
+}
+
+fn Model.foliage(self) -> List<Text> {
+  most = @rows.map(row => row.seconds()).max() else 0
+  length = [(most / 3600, "hour"), (most % 3600 / 60, "minute"), (most % 60, "second")]
+    .filter(((count, _)) => count > 0)
+    .map(((count, unit)) => "{count} {unit}{if count > 1 { "s" } else { "" }}")
+    .join(" ")
+  remark = if most < 10 * 60 { "Foliage is compact." } else { "Foliage may need cutting back." }
+  @rows
+    .filter(row => most > 0 and row.seconds() == most)
+    .map(row => "{remark} {row.caller.title} kept {row.callee.title} for {length}.")
+}
+
+fn Model.buds(self) -> List<Text> {
+  count = @rows.count(row => row.seconds() == 0)
+  if count == 0 { return [] }
+  ["Some buds will not open. {count.with_commas()} of {model_calls(@rows.size)} went unanswered."]
+}
+
+fn Model.asparagus(self) -> List<Text> {
+  var spears = List<(Int, Text)>()
+  for caller in Resident.all {
+    for callee in Resident.all {
+      tries = @ids.filter(id => @rows[id].caller == caller and @rows[id].callee == callee)
+      answered = tries.count(id => @rows[id].seconds() > 0)
+      is_in_vain = answered < tries.size - answered
+      if tries.size < 6 or not (is_in_vain or tries.all(id => @sources[id] is none)) { continue }
+      outcome = ["never got through", "got through once", "got through twice"].get(answered)
+      count = tries.size.with_commas()
+      end = if outcome is some(words) {
+        "{words}"
       } else {
-        "{passed_on.count(who => who == person).with_commas()} {share}"
+        "got through {answered.with_commas()} times"
       }
 
-      expect text.contains("{person.title} made {part}")
-    }
-
-    if text.contains("{person.title} answered") {
-      count = barren.count(id => rows[id].callee == person)
-      expect text.contains("{person.title} answered {model_calls(count)} ")
-    }
-
-    for other in samples.Resident.all {
-      theirs = rows.filter(row => row.caller == person and row.callee == other)
-      if text.contains("{person.title} tried {other.title}") {
-        expect text.contains("tried {other.title} {theirs.size.with_commas()} times")
-        got_through = theirs.count(row => row.seconds() > 0)
-        expect text.contains("never got through") == (got_through == 0)
-        expect text.contains("got through once") == (got_through == 1)
-        expect text.contains("got through twice") == (got_through == 2)
-        expect text.contains("got through {got_through.with_commas()} times") == (got_through > 2)
-      }
-
-      if text.contains("{person.title} kept {other.title}") {
-        expect theirs.map(row => row.seconds()).max() == rows.map(row => row.seconds()).max()
-      }
+      spears.push((tries.size, "{caller.title} tried {callee.title} {count} times, and {end}."))
     }
   }
+
+  spears
+    .filter(((size, _)) => spears.all(((other, _)) => other <= size))
+    .map(((_, facts)) => "Asparagus cannot be forced. {facts}")
+}
+
+fn Model.neighbors(self) -> List<Text> {
+  barren = @ids.filter(id => @rows[id].seconds() > 0 and not @sources.has(id))
+  present = Set.of(@rows.flat_map(row => [row.caller, row.callee]))
+  doctors = present.keys().filter(person => person.kind == "doctors")
+  commonest(barren.map(id => @rows[id].callee)).map(((person, count)) => {
+    name = if doctors == [person] { "the doctor" } else { person.title }
+    "Do not plant near {name}. {person.title} answered {model_calls(count)} from which nothing grew."
+  })
+}
+
+fn expect_true_advice(given: [Row]) {
+  model = Model(given)
+  truths = [
+    model.germination(),
+    model.spread(),
+    model.height(),
+    model.flowering(),
+    model.foliage(),
+    model.buds(),
+    model.asparagus(),
+    model.neighbors(),
+  ].filter(choices => not choices.is_empty())
+
+  advice = advice_for(night_of(given))
+  lines = advice.lines()
+  expect lines.size == truths.size
+  for at, line in lines { expect truths[at].has("{line}") }
+}
+
+test "every word of the advice is true" (first: Row, others: List<Row>) {
+  expect_true_advice([first] + others)
+}
+
+test "so it is on busier nights, with long chains and close counts" {
+  var rng = random.new(each(1..=150))
+  people = Resident.all[rng.below(3)..4 + rng.below(4)]
+  longest = [2, 600, 601, 7300][rng.below(4)]
+  expect_true_advice(List.filled_by(1 + rng.below(60), _ => Row {
+    minute: rng.below(120),
+    caller: people[rng.below(people.size)],
+    callee: people[rng.below(people.size)],
+    length: if rng.chance(0.3) {
+      :unanswered
+    } else {
+      :talked(u16(min(rng.below(2 * longest), longest - 1)))
+    },
+    repeats: if rng.chance(0.1) { 1 + rng.below(8) } else { none },
+  }))
 }

@@ -1,13 +1,14 @@
 // Logs for the tests of several modules.
 import ./log { Log }
 
-pub table Resident | title: Str {
-  mabel            | "Aunt Mabel"
-  ida              | "Aunt Ida"
-  quill            | "Dr. Quill"
-  finch            | "Mr. Finch"
-  tom              | "Tom & <Sons>"
-  long             | "The Dowager Marchioness of Wolverhampton-under-Wychwood"
+pub table Resident | kind: Str? | title: Str {
+  mabel            | "aunts"    | "Aunt Mabel"
+  ida              | "aunts"    | "Aunt Ida"
+  quill            | "doctors"  | "Dr. Quill"
+  sharp            | "doctors"  | "Doctor Sharp"
+  finch            | none       | "Mr. Finch"
+  tom              | none       | "Tom & <Sons>"
+  long             | none       | "The Dowager Marchioness of Wolverhampton-under-Wychwood"
 }
 
 // Minutes after eleven at night. There are few enough that calls often tie.
