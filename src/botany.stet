@@ -73,22 +73,97 @@ pub proof fn longer_talk_never_has_a_shorter_leaf(shorter: Size, longer: Size) {
 
 const fewest_tries = 6
 
+// Those of the first `count` calls that are from one person to one number, in order.
+pub spec fn tries_between(calls: [Call], count: Int, pair: (Person, Person)) -> [Int] {
+  range_list(0, count)
+    .filter(id => calls.get(id) is some(call) and (call.caller, call.callee) == pair)
+}
+
+pub spec fn is_answered_at(calls: [Call], id: Int) -> Bool {
+  calls.get(id) is some(call) and call.is_answered
+}
+
+// Six or more tries make a spear, if most went unanswered or none had a call to sprout from.
+pub spec fn make_a_spear(calls: [Call], sources: [Size?], tries: [Int]) -> Bool {
+  answered = tries.count(id => is_answered_at(calls, id))
+  tries.size >= 6
+    and (answered < tries.size - answered or every id in tries { sources.get(id) is some(none) })
+}
+
+// All the calls that have the same caller and callee as this one.
+pub spec fn tries_like(calls: [Call], id: Int) -> [Int] {
+  call = calls.get(id) else return []
+  tries_between(calls, calls.size, (call.caller, call.callee))
+}
+
+pub spec fn stands_apart(calls: [Call], sources: [Size?], id: Int) -> Bool {
+  make_a_spear(calls, sources, tries_like(calls, id))
+}
+
 fn is_asparagus(calls: [Call], sources: [Size?], tries: [Size]) -> Bool {
+  claim result == make_a_spear(calls, sources, tries)
+
   unanswered = tries.count(id => not calls[id].is_answered)
+  prove unanswered == tries.count(id => not is_answered_at(calls, id))
+  prove unanswered + tries.count(id => is_answered_at(calls, id)) == tries.size
   tries.size >= fewest_tries
     and (unanswered * 2 > tries.size or tries.all(id => sources[id] is none))
 }
 
 // Each spear lists all the calls from one person to one number. The longest comes first.
 fn find_spears(calls: [Call], sources: [Size?]) -> List<List<Size>> {
+  require sources.size == calls.size
+  claim result.all_distinct(tries => tries)
+  claim every tries in result { make_a_spear(calls, sources, tries) }
+  claim every tries in result {
+    every id in tries { id < calls.size and tries == tries_like(calls, id) }
+  }
+
+  claim every id in 0..calls.size {
+    if stands_apart(calls, sources, id) {
+      any tries in result { tries.has(id) }
+    }
+  }
+
+  claim every at in 0..result.size { result[at].size <= result[0].size }
+
   var by_pair = Map<(Person, Person), List<Size>>()
   for id, call in calls {
+    invariant every pair: (Person, Person) {
+      (by_pair.get(pair) else []) == tries_between(calls, id, pair)
+    }
+
+    invariant every _, tries in by_pair { tries.size > 0 }
+
     by_pair.get_or_insert((call.caller, call.callee), []).push(id)
   }
 
-  by_pair.values()
-    .filter(tries => is_asparagus(calls, sources, tries))
-    .sorted_by(tries => -tries.size)
+  spears = by_pair.values().filter(tries => is_asparagus(calls, sources, tries))
+  prove every pair, tries in by_pair { tries == tries_between(calls, calls.size, pair) }
+  prove every pair, tries in by_pair {
+    tries.size > 0
+      and tries[0] < calls.size
+      and (calls[tries[0]].caller, calls[tries[0]].callee) == pair
+  }
+
+  prove by_pair.values().all_distinct(tries => tries)
+  prove spears.all_distinct(tries => tries)
+  prove every id in 0..calls.size { tries_like(calls, id).has(id) }
+  prove every id in 0..calls.size {
+    by_pair.get((calls[id].caller, calls[id].callee)) is some(tries)
+      and tries == tries_like(calls, id)
+  }
+
+  spears.sorted_by(tries => -tries.size)
+}
+
+// Those of the first `count` calls that sprout from `parent`, or else from the soil, in order.
+pub spec fn sprouts(calls: [Call], sources: [Size?], count: Int, parent: Int?) -> [Int] {
+  range_list(0, count).filter(
+    id => sources.get(id) is some(source)
+      and source == parent
+      and not stands_apart(calls, sources, id)
+  )
 }
 
 // `sources` and `offspring` have an item for each call. A call is in exactly one of `seedlings`,
@@ -101,11 +176,52 @@ pub data Garden {
 }
 
 pub fn sow(calls: [Call]) -> Garden {
+  claim result.sources.size == calls.size and result.offspring.size == calls.size
+  claim every id in 0..calls.size {
+    is_last_received(calls, id, calls[id].caller, result.sources[id])
+  }
+
+  claim result.seedlings == sprouts(calls, result.sources, calls.size, none)
+  claim every parent in 0..calls.size {
+    result.offspring[parent] == sprouts(calls, result.sources, calls.size, parent)
+  }
+
+  claim every id in 0..calls.size {
+    stands_apart(calls, result.sources, id) == any tries in result.spears { tries.has(id) }
+  }
+
+  claim every tries in result.spears {
+    every id in tries { tries == tries_like(calls, id) }
+  }
+
+  claim result.spears.all_distinct(tries => tries)
+  claim every tries in result.spears { 6 <= tries.size <= result.spears[0].size }
+
+  // No call is lost, and none is hung on a call that its caller never heard.
+  claim every id in 0..calls.size {
+    result.seedlings.has(id)
+      or (any tries in result.spears { tries.has(id) })
+      or (result.sources[id] is some(parent) and result.offspring[parent].has(id))
+  }
+
+  claim every parent in 0..calls.size {
+    every child in result.offspring[parent] {
+      parent < child < calls.size and reaches(calls[parent], calls[child].caller)
+    }
+  }
+
   sources = find_sources(calls)
   spears = find_spears(calls, sources)
   apart = Set.of(spears.flat_map(tries => tries))
   var seedlings = List<Size>(), offspring = List.filled(calls.size, List<Size>())
+  prove every id in 0..calls.size { apart.has(id) == stands_apart(calls, sources, id) }
   for id, source in sources {
+    invariant seedlings == sprouts(calls, sources, id, none)
+    invariant offspring.size == calls.size
+    invariant every parent in 0..calls.size {
+      offspring[parent] == sprouts(calls, sources, id, parent)
+    }
+
     if apart.has(id) { continue }
     if source is some(parent) { offspring[parent].push(id) } else { seedlings.push(id) }
   }

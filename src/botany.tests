@@ -36,3 +36,17 @@ test "every call is sown exactly once, and on its source unless it's asparagus" 
     expect children.all(id => garden.sources[id] == parent)
   }
 }
+
+test "someone who was rung first is asparagus only if more than half went unanswered" {
+  (answered, unanswered) = (each(0..8), each(0..8))
+  tries = "23:51,A,B,9\n".repeat(answered) + "23:51,A,B,0\n".repeat(unanswered)
+  is_enough = answered + unanswered >= 6
+  expect sow(night("23:50,C,A,9\n{tries}").calls).spears.is_empty()
+    == not (is_enough and unanswered > answered)
+  expect sow(night(tries).calls).spears.is_empty() == not is_enough
+}
+
+test "one try with a call to sprout from is enough to keep answered calls on the plant" {
+  expect sow(night("23:50,A,B,9\n".repeat(6) + "23:51,C,A,9\n23:52,A,B,9\n").calls).spears
+    .is_empty()
+}
