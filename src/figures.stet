@@ -27,21 +27,55 @@ pub fn most_named(people: [Person]) -> Tally? {
   if people.is_empty() { none } else { top }
 }
 
+spec fn passed_on_by(calls: [Call], sources: [Size?], id: Int, person: Person) -> Bool {
+  calls.get(id) is some(call)
+    and call.caller == person
+    and call.is_answered
+    and sources.get(id) is some(some(_))
+}
+
 // The caller of each call that sprouted from another and got through.
 pub fn spreaders(calls: [Call], sources: [Size?]) -> List<Person> {
+  claim every person: Person {
+    result.count(each => each == person)
+      == range_list(0, calls.size).count(id => passed_on_by(calls, sources, id, person))
+  }
+
   var people = List<Person>()
   for id, call in calls {
+    invariant every person: Person {
+      people.count(each => each == person)
+        == range_list(0, id).count(done => passed_on_by(calls, sources, done, person))
+    }
+
     if call.is_answered and sources[id] is not none { people.push(call.caller) }
   }
 
   people
 }
 
+spec fn ended_with(calls: [Call], sources: [Size?], id: Int, person: Person) -> Bool {
+  calls.get(id) is some(call)
+    and call.callee == person
+    and call.is_answered
+    and not any source in sources { source is some(parent) and parent == id }
+}
+
 // The callee of each answered call from which nothing sprouted.
 pub fn dead_ends(calls: [Call], sources: [Size?]) -> List<Person> {
+  claim every person: Person {
+    result.count(each => each == person)
+      == range_list(0, calls.size).count(id => ended_with(calls, sources, id, person))
+  }
+
   fruitful = Set.of(sources.filter_map(source => source))
   var people = List<Person>()
   for id, call in calls {
+    invariant every person: Person {
+      people.count(each => each == person)
+        == range_list(0, id).count(done => ended_with(calls, sources, done, person))
+    }
+
     if call.is_answered and not fruitful.has(id) { people.push(call.callee) }
   }
 
