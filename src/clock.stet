@@ -45,12 +45,48 @@ pub fn Stamp.order(self, opening: DaySecond) -> Int {
   date.day_number() * day + @second - (@offset else 0) * 60
 }
 
+// A time with a date is earlier exactly if it's earlier in UTC. With no date, time runs on from
+// `opening`, through midnight.
+pub proof fn stamps_sort_by_time(a: Stamp, b: Stamp, opening: DaySecond) {
+  claim if a.date is some(first) and b.date is some(second) {
+    (a.order(opening) < b.order(opening))
+      == ((first.day_number() - second.day_number()) * 24 * 3600 + a.second - b.second
+        < 60 * ((a.offset else 0) - (b.offset else 0)))
+  }
+
+  claim if a.date is none and b.date is none {
+    (a.order(opening) < b.order(opening))
+      == if (a.second < opening) == (b.second < opening) {
+        a.second < b.second
+      } else {
+        b.second < opening
+      }
+  }
+}
+
+// Whether every other call was at least `length` seconds before `end`, going back around the clock.
+pub spec fn ends_a_lull(seconds: [DaySecond], end: Int, length: Int) -> Bool {
+  length <= day and every second in seconds {
+    (if second < end { end - second } else { end + day - second }) >= length
+  }
+}
+
 // Returns the time that ends the longest lull, which is when a log with no dates must have begun.
 pub fn opening_time(seconds: [DaySecond]) -> DaySecond {
+  claim seconds.is_empty() or seconds.has(result)
+  claim every other in seconds {
+    every length in 1..=day {
+      if ends_a_lull(seconds, other, length) { ends_a_lull(seconds, result, length) }
+    }
+  }
+
   in_order = seconds.sorted()
   var opening: DaySecond = in_order.first() else return 0
   var longest = opening + day - in_order[in_order.size - 1]
   for at in 1..in_order.size {
+    invariant longest > 0 and in_order.has(opening) and ends_a_lull(in_order, opening, longest)
+    invariant every done in 0..at { not ends_a_lull(in_order, in_order[done], longest + 1) }
+
     lull = in_order[at] - in_order[at - 1]
     if lull > longest {
       longest = lull

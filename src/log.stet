@@ -106,13 +106,24 @@ fn read_rows(text: Str) -> Log {
   Log { names: directory.names, calls }
 }
 
+// Calls at the same time keep the order of their rows.
+fn put_in_order(edit calls: List<Call>, opening: clock.DaySecond) {
+  claim is_permutation(calls, old calls)
+  claim every at in 1..calls.size {
+    calls[at - 1].at.order(opening) <= calls[at].at.order(opening)
+  }
+
+  claim keeps_ties(calls, old calls, (a, b) => a.at.order(opening) < b.at.order(opening))
+
+  calls.sort_by_int(call => call.at.order(opening))
+}
+
 pub fn read(text: Str) -> Log {
   var log = read_rows(text) catch csv.ParseError(e) {
     fail BadLog { line: e.line, problem: "{e.kind.message()}" }
   }
 
-  // The sort is stable, so calls at the same time keep the order of their rows.
   opening = clock.opening_time(log.calls.map(call => call.at.second))
-  log.calls.sort_by_int(call => call.at.order(opening))
+  put_in_order(edit log.calls, opening)
   log
 }

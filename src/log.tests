@@ -8,6 +8,28 @@ test "calls are put in order across midnight, and ties keep their rows' order" {
   expect callers("time,caller,callee\n2027-01-02 00:05,C,A\n2027-01-01 00:10,B,A\n") == "B C"
 }
 
+type Hour = Int where 0 <= it < 24
+
+test "a log with no dates keeps every row, and is read as the shortest night that it could be" (
+  hours: List<Hour>,
+) {
+  var text = "time,caller,callee\n"
+  for row, hour in hours { text.add("{hour}:00,{row},A\n") }
+  log = read(text)
+  rows = log.calls.map(call => log.names[call.caller].to_int() else panic("callers are numbers"))
+  expect rows.sorted() == List.filled_by(hours.size, row => row)
+
+  start = hours[rows.first() else return]
+  expect rows.map(row => ((hours[row] - start + 24) % 24, row)).is_sorted()
+  spans = hours.map(first => hours.map(hour => (hour - first + 24) % 24).max() else 0)
+  expect spans[rows[0]] == spans.min()
+}
+
+test "a zone decides the order, but not the time that's printed" {
+  log = read("time,from,to\n2026-12-31T23:30-05:00,A,B\n2027-01-01T00:10+01:00,B,A\n")
+  expect log.calls.map(call => call.at.spoken()) == ["12:10 a.m.", "11:30 p.m."]
+}
+
 test "headings may be in any order and case, with others among them" {
   expect callers("To;Note;WHEN; From\nB;hello;23:50;A\n") == "A"
 }
