@@ -90,7 +90,7 @@ fn read_rows(text: Str) -> Log {
   var row = csv.named_reader(text, csv.guess_separator(text))
   row.rename_columns(column_name)
   if not ["time", "caller", "callee"].all(name => row.names.has(name)) {
-    fail BadLog { line: 1, problem: "expected the headings time, caller and callee" }
+    fail BadLog { line: row.line, problem: "expected the headings time, caller and callee" }
   }
 
   var directory = Directory {}, calls = List<Call>()
@@ -104,6 +104,17 @@ fn read_rows(text: Str) -> Log {
   }
 
   Log { names: directory.names, calls }
+}
+
+pub fn decode(bytes: [u8]) -> Str {
+  if bytes.find_invalid_utf8() is some(at) {
+    fail BadLog {
+      line: 1 + bytes[..at].count(byte => byte == '\n'),
+      problem: "the text isn't UTF-8",
+    }
+  }
+
+  bytes.utf8() else panic("it was just checked")
 }
 
 // Calls at the same time keep the order of their rows.

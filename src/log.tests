@@ -67,6 +67,35 @@ test "a bad row is reported by its line" {
   expect read("time,caller,callee,seconds\n23:50,A,B,1\n{row}\n") fails BadLog { line: 3, .. }
 }
 
+// What a log may have before its bad row.
+table Filler | lines: Int | text: Str {
+  row        | 1          | "23:50,A,B\n"
+  windows    | 1          | "23:50,A,B\r\n"
+  blank      | 1          | "\n"
+  broken     | 2          | "23:50,\"A\nB\",C\n"
+}
+
+test "the line is right wherever the bad row is, even if it isn't UTF-8" (
+  before: List<Filler>,
+  after: List<Filler>,
+) {
+  bad_row =
+    each(concat(["23:51,A,\n"]), concat(["23:51,A\n"]), concat(["23:51,Zo", [0xeb], ",B\n"]))
+  (head, tail) =
+    (before.map(filler => filler.text).join(""), after.map(filler => filler.text).join(""))
+  bytes = concat(["time,caller,callee\n", head, bad_row, tail])
+  var line = 0
+  _ = read(decode(bytes)) catch BadLog(e) { line = e.line }
+  expect line == 2 + before.sum(filler => filler.lines)
+}
+
+expect read("\n\ntime,caller\n") fails BadLog { line: 3, .. }
+
+expect read("time,from,to\n2026-12-31 23:50,A,B\n2026-12-31 23:51Z,A,B\n") fails BadLog {
+  line: 3,
+  ..,
+}
+
 expect read("") fails BadLog { line: 1, .. }
 expect read("23:50,A,B\n") fails BadLog { line: 1, .. }
 expect read("time,from,to,answered\n23:50,A,B,maybe\n") fails BadLog { line: 2, .. }

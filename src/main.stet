@@ -30,14 +30,13 @@ Options is cli.Cli {
 
 type Product = packet | advice | log
 
-type Failure = bad_log(Text) | read_failed(Text) | out_is_log | write_failed(Text)
+type Failure = bad_log(log.BadLog) | read_failed(Text) | out_is_log | write_failed(Text)
 
 fn log_text(options: Options) -> Text {
   file = options.log
     else return town.invent_log(options.seed else default_seed, options.calls else default_calls)
   bytes = io.reader_or_stdin(file.path()).read_all() catch e { fail Failure.read_failed("{e}") }
-  text = bytes.into_text() else fail Failure.bad_log("the log isn't UTF-8")
-  text
+  log.decode(bytes) catch e { fail Failure.bad_log(e) }
 }
 
 fn town_name(options: Options) -> Text? {
@@ -46,7 +45,7 @@ fn town_name(options: Options) -> Text? {
 }
 
 fn make(options: Options, text: Str) -> Text {
-  night = log.read(text) catch e { fail Failure.bad_log("line {e.line}: {e.problem}") }
+  night = log.read(text) catch e { fail Failure.bad_log(e) }
   match options.print {
     :packet => packet.svg(night, town_name(options))
     :advice => advice.as_text(advice.advise(night, botany.sow(night.calls)))
@@ -76,7 +75,7 @@ fn main() -> u8 {
   options = cli.read<Options>("callers") catch e { return cli.report(e) }
   run(options) catch failure {
     return match failure {
-      :bad_log(message) => report_error(1, message)
+      :bad_log(bad) => report_error(1, "line {bad.line}: {bad.problem}")
       :read_failed(message) => report_error(2, message)
       :out_is_log => report_error(2, "--out would overwrite the log")
       :write_failed(message) => report_error(3, message)

@@ -1,5 +1,5 @@
 // These tests run the real main on a simulated machine.
-import server/scenarios { CommandResult, read_file, run_command }
+import server/scenarios { CommandResult, read_file, run_command, write_file }
 
 const small_log = "time,caller,callee,seconds\n23:52,Ann,Bob,60\n00:01,Bob,Cy,0\n"
 
@@ -22,6 +22,10 @@ test "a log that can't be read" with scenarios {
       exit_code: 1,
       stderr: "callers: line 2: the caller column needs a name that can be printed\n",
     }
+
+    write_file("latin1.csv", concat(["time,from,to\n23:50,Ann,Bob\n23:51,Zo", [0xeb], ",Bob\n"]))
+    expect run_command("latin1.csv")
+      == CommandResult { exit_code: 1, stderr: "callers: line 3: the text isn't UTF-8\n" }
   })
 }
 
