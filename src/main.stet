@@ -32,10 +32,27 @@ type Product = packet | advice | log
 
 type Failure = bad_log(log.BadLog) | read_failed(Text) | out_is_log | write_failed(Text)
 
+// Standard input may be a file too, as in `callers - -o night.csv < night.csv`.
+fn read_log(source: Path?, out: Path?) -> List<u8> {
+  file = match source {
+    some(path) => io.open(path)
+    none => io.open_stdin() else return io.read_stdin()
+  }
+
+  if out is some(path) and io.stat(path) is some(existing) and existing.is_same_file(file.stat()) {
+    fail Failure.out_is_log
+  }
+
+  file.read_all()
+}
+
 fn log_text(options: Options) -> Text {
   file = options.log
     else return town.invent_log(options.seed else default_seed, options.calls else default_calls)
-  bytes = io.reader_or_stdin(file.path()).read_all() catch e { fail Failure.read_failed("{e}") }
+  bytes = read_log(file.path(), options.out?.path()) catch io.Error(e) {
+    fail Failure.read_failed("{e}")
+  }
+
   log.decode(bytes) catch e { fail Failure.bad_log(e) }
 }
 
@@ -53,14 +70,7 @@ fn make(options: Options, text: Str) -> Text {
   }
 }
 
-fn refuse_to_overwrite_log(options: Options) {
-  (some(source), some(out)) = (options.log?.path(), options.out) else return
-  is_same = io.is_same_file(source, out.path()) catch e { fail Failure.read_failed("{e}") }
-  if is_same { fail Failure.out_is_log }
-}
-
 fn run(options: Options) {
-  refuse_to_overwrite_log(options)
   output = make(options, log_text(options))
   io.save_or_print(options.out?.path(), add => add(output)) catch e {
     fail Failure.write_failed("{e}")

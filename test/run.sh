@@ -22,6 +22,17 @@ printf 'time,caller,callee\n23:52,Ann,Bob\n' > night.csv
 expect_exit 0 "$PROGRAM" night.csv
 expect_text out 'Ann to Bob at 11:52 p.m.'
 
+# The log is safe from --out, whether it's named through a link or redirected.
+cp night.csv original.csv
+ln -s night.csv link.csv
+expect_exit 2 "$PROGRAM" night.csv -o link.csv
+expect_exit 2 "$PROGRAM" - -o night.csv < night.csv
+expect_text err 'would overwrite the log'
+cmp night.csv original.csv
+
+expect_exit 0 "$PROGRAM" - -o packet.svg < night.csv
+expect_text packet.svg 'Ann to Bob at 11:52 p.m.'
+
 expect_exit 2 "$PROGRAM" missing
 expect_text err 'no such file or folder'
 
