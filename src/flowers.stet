@@ -60,7 +60,7 @@ pub fn scale(head: Head) -> Html {
 pub fn spears(scales: [Head]) -> Html {
   path = scales.map(head => "M{pair(head.axil - point(0.0, 8.0))}V0").join("")
   """
-    <g fill="none" stroke-linecap="round"><path d="{path}" stroke="{inks.black}" stroke-width="39"/><path d="{path}" stroke="#a9bd7f" stroke-width="36"/></g>
+    <g class="spears" fill="none" stroke-linecap="round"><path d="{path}" stroke="{inks.black}" stroke-width="39"/><path d="{path}" stroke="#a9bd7f" stroke-width="36"/></g>
 
     """
 }

@@ -13,6 +13,7 @@ SVG = "{http://www.w3.org/2000/svg}"
 CELL = 200
 ROUNDING = 0.1  # Positions are written to a tenth of a unit.
 FLOWER_RADIUS = 31  # As it's drawn in flowers.svg.
+HOLLYHOCK_INKS = ["#d9687a", "#e88f98"]
 
 
 def run(*arguments, log=None):
@@ -147,6 +148,25 @@ def check_blooms(cords):
         assert cord.head.get("class") == call.bloom(), call
         assert cord.is_scale == bool(call.spear and not call.seconds), call
         assert cord.is_scale or [use.get("href") for use in cord.head] in shapes[call.bloom()], call
+
+
+def check_species(picture, cords):
+    """The largest family is the only hollyhock, and only a spear has flesh."""
+    families = [set(cord.call.family()) for cord in cords if cord.call.spear or not cord.call.source]
+    most = max(map(len, families), default=0)
+    hollyhock = {cord.call for cord in cords if cord.head.get("color") in HOLLYHOCK_INKS}
+    assert most < 2 or (hollyhock in families and len(hollyhock) == most)
+
+    for flesh in of_class(picture, "spears")[0]:
+        lanes = sorted(float(x) for x in re.findall(r"M(\S+) ", flesh.get("d")))
+        assert lanes == sorted(cord.foot[0] for cord in cords if cord.is_scale)
+
+
+def check_layers(picture, cords):
+    """The scenery and the jacks are behind the cords, and the names are in front of everything."""
+    layers = [layer.get("class") for layer in picture.find(f"{SVG}g")]
+    front = ["call"] * len(cords) + ["twine", "names", "details"]
+    assert layers[-len(front):] == front
 
 
 def check_labels(cords, names, details):
@@ -295,6 +315,8 @@ def check(log, is_large=False):
     check_ends(picture, cords, names)
     check_colors(picture, cords, names)
     check_blooms(cords)
+    check_species(picture, cords)
+    check_layers(picture, cords)
     check_labels(cords, names, details)
     check_wrapper(packet, log, calls)
     leaves = leaves_of(picture, cords)
