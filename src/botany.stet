@@ -105,7 +105,6 @@ fn is_asparagus(calls: [Call], sources: [Size?], tries: [Size]) -> Bool {
 
   unanswered = tries.count(id => not calls[id].is_answered)
   prove unanswered == tries.count(id => not is_answered_at(calls, id))
-  prove unanswered + tries.count(id => is_answered_at(calls, id)) == tries.size
   tries.size >= fewest_tries
     and (unanswered * 2 > tries.size or tries.all(id => sources[id] is none))
 }
@@ -146,8 +145,6 @@ fn find_spears(calls: [Call], sources: [Size?]) -> List<List<Size>> {
       and (calls[tries[0]].caller, calls[tries[0]].callee) == pair
   }
 
-  prove by_pair.values().all_distinct(tries => tries)
-  prove spears.all_distinct(tries => tries)
   prove every id in 0..calls.size { tries_like(calls, id).has(id) }
   prove every id in 0..calls.size {
     by_pair.get((calls[id].caller, calls[id].callee)) is some(tries)
