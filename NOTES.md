@@ -27,12 +27,14 @@
 - A log with no dates is taken to last under a day, and to begin after its longest lull.
 - Either every row has a date or none has, and the same goes for time zones. A zone decides the
   order of calls, but times and midnight go by the clock as it's written.
-- Other columns are ignored, and semicolons or tabs may separate the cells.
+- Other columns are ignored, and semicolons or tabs may separate the cells. A heading that appears
+  twice is refused.
 - With neither a seconds nor an answered column, every call was answered, and has the smallest leaf.
 - Names that differ only in case or spacing are one person, who's printed as first spelled.
 - A log with no calls makes a packet that "lies dormant".
 - A cord has its caller's color below the soil. Nine colors are shared among everyone.
-- Twine is tied just below a flower, around its call and all that sprouted from it.
+- If anything sprouted from a call, twine is tied just below its flower, around it and all that
+  sprouted from it. On a spear, that family keeps to one side, and the other tries are left out.
 - A call "passed a greeting on" if it sprouted from another and was answered. The plant "spreads by"
   whoever made the most, or by their kind (aunts, uncles and so on, by a name's first word) if more
   than one of that kind passed a greeting on.
@@ -40,4 +42,4 @@
 - The advice counts chains in the log, so one may run through a try that's drawn as asparagus. It
   describes only the spear with the most tries.
 - The same log, or the same seed and number of calls, always makes the same packet.
-- `--out` refuses to overwrite the log.
+- `--out` refuses to overwrite the log, even if it's redirected to standard input.

@@ -39,18 +39,35 @@ it big. 10,000 calls take a second or two, and make about 20 MB.
 
 ## What's proved, and what's only tested
 **Proved,** for any list of calls:
+- Putting calls in order loses none, goes by their time, and keeps ties in their rows' order. The
+  time that's picked to begin a night with no dates is one that ends its longest lull.
 - The call that's found for another to sprout from is the last one that its caller answered, and
   none is found only if there was none.
+- One person's calls to one number make a spear of asparagus exactly if there are six or more, and
+  either more than half went unanswered or none had a call to sprout from. The spear has them all.
+- Every other call is listed once, under the call that it sprouts from, or as a new plant if there's
+  none.
 - A call is classed as a bud exactly if it was unanswered, and as open or gilded exactly if it was
   answered between midnight and noon or ran over midnight.
 - The length worked out for a leaf is never less for a longer conversation.
-- The advice's longest chain and longest conversation are the longest. Whoever is picked from a list
-  of people is the one named most often, and that count is exact.
+- The longest chain, conversation and spear that are found for the advice are the longest. Each
+  person's count of greetings passed on, and of calls from which nothing grew, is exact. Whoever is
+  picked from such a list is named most often in it.
+
+The proofs begin with calls that have been read, and stop at those lists and figures. They say
+nothing about how one step is handed to the next, where anything is drawn, or what's printed.
 
 **Checked on every run:** the layout has exactly one cord and one tip for each call.
 
-**Only tested:** reading and ordering the log, finding asparagus, and all the layout and drawing,
-including that cords join the right jacks, that none cross above the soil, and that no name is
-covered. So are the advice's other counts, its lists of people and its wording, which are compared
-with a slow model. test/read_back.py reads finished packets of up to 10,000 calls and compares them
-with their logs.
+**Only tested:**
+- Reading the log, giving the line of a bad row, and refusing to overwrite the log.
+- The advice's other counts, and its names and wording. Every word is compared with a slow model.
+- All the layout and drawing. test/read_back.py reads finished packets of up to 10,000 calls, and
+  compares them with their logs. It checks that:
+  - cords join the right jacks, and end in the right flowers, with the right names and small print
+  - twine goes around a call and all that sprouted from it, and no other cord
+  - no name is covered, leaves and flowers keep to their room, and asparagus stands apart
+  - no cords cross above the soil, or run through another plant's leaves or flowers
+
+  Cords are checked at points along their length. Above 400 calls, the script looks at a sample of
+  the twine, and leaves out the last check.
