@@ -50,3 +50,10 @@ test "the packet is printed or saved, but never over the log" with scenarios {
     expect run_command("night.csv -o nowhere/packet.svg").exit_code == 3
   })
 }
+
+test "a log that's piped in isn't overwritten" with scenarios {
+  with_tool(() => {
+    expect run_command("- -o night.csv", input: small_log).exit_code == 2
+    expect read_file("night.csv") == small_log
+  })
+}
