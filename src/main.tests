@@ -1,5 +1,5 @@
 // These tests run the real main on a simulated machine.
-import server/scenarios { CommandResult, read_file, run_command, write_file }
+import server/scenarios { CommandResult, read_file, read_file_bytes, run_command, write_file }
 
 const small_log = "time,caller,callee,seconds\n23:52,Ann,Bob,60\n00:01,Bob,Cy,0\n"
 
@@ -55,5 +55,42 @@ test "a log that's piped in isn't overwritten" with scenarios {
   with_tool(() => {
     expect run_command("- -o night.csv", input: small_log).exit_code == 2
     expect read_file("night.csv") == small_log
+  })
+}
+
+test "no packet or advice takes the place of a log, whatever was read" with scenarios {
+  kept = each(
+    concat([small_log]),
+    concat(["\u{feff}\r\n\"To\";Note;WHEN; From\r\nBob;;23:52;Ann\r\n"]),
+    concat(["time\tfrom\tto\n23:52\tZo", [0xeb], "\tBob\nnot a row\n"]),
+  )
+
+  source = each("", "-", "night.csv")
+  product = each("packet", "advice")
+  with_tool(() => {
+    write_file("kept.csv", kept)
+    expect run_command("{source} --print {product} -o kept.csv", input: small_log)
+      == CommandResult { exit_code: 2, stderr: "callers: --out would overwrite the log\n" }
+    expect read_file_bytes("kept.csv") == kept
+  })
+}
+
+test "a log isn't replaced by a part of itself, but an invented one can be made again"
+    with scenarios {
+  with_tool(() => {
+    expect run_command("- --print log -o night.csv", input: "time,caller,callee\n").exit_code == 2
+    expect read_file("night.csv") == small_log
+    expect run_command("--print log -o night.csv") == CommandResult {}
+    expect read_file("night.csv") == run_command("--print log").stdout
+  })
+}
+
+test "any other file is replaced" with scenarios {
+  with_tool(() => {
+    packet = run_command("night.csv").stdout
+    advice = run_command("night.csv --print advice").stdout
+    write_file("out", each("", "time,place\n", "\"", "{packet}", "{advice}"))
+    expect run_command("night.csv -o out") == CommandResult {}
+    expect read_file("out") == packet
   })
 }
