@@ -33,6 +33,11 @@ cmp night.csv original.csv
 expect_exit 0 "$PROGRAM" - -o packet.svg < night.csv
 expect_text packet.svg 'Ann to Bob at 11:52 p.m.'
 
+# A place that can't be written is the output's fault, whether the log is read or invented.
+ln -s loop loop
+expect_exit 3 "$PROGRAM" -o loop
+expect_exit 3 "$PROGRAM" night.csv -o loop
+
 expect_exit 2 "$PROGRAM" missing
 expect_text err 'no such file or folder'
 
