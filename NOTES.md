@@ -42,4 +42,5 @@
 - The advice counts chains in the log, so one may run through a try that's drawn as asparagus. It
   describes only the spear with the most tries.
 - The same log, or the same seed and number of calls, always makes the same packet.
-- `--out` refuses to overwrite the log, even if it's redirected to standard input.
+- `--out` refuses to overwrite any file that begins with a log's headings, unless it's saving an
+  invented log.

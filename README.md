@@ -60,7 +60,7 @@ nothing about how one step is handed to the next, where anything is drawn, or wh
 **Checked on every run:** the layout has exactly one cord and one tip for each call.
 
 **Only tested:**
-- Reading the log, giving the line of a bad row, and refusing to overwrite the log.
+- Reading the log, giving the line of a bad row, and refusing to overwrite a log.
 - The advice's other counts, and its names and wording. Every word is compared with a slow model.
 - All the layout and drawing. test/read_back.py reads finished packets of up to 10,000 calls, and
   compares them with their logs. It checks that:

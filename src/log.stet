@@ -31,6 +31,26 @@ fn column_name(heading: Str) -> Text {
   name
 }
 
+const separators: [csv.Separator; 4] = [',', ';', '\t', '|']
+
+fn has_needed_columns(headings: [Text]) -> Bool {
+  names = headings.map(column_name)
+  ["time", "caller", "callee"].all(name => names.has(name))
+}
+
+// Returns the separator that splits the first row into a log's headings, if any does.
+fn find_separator(text: Str) -> csv.Separator? {
+  for separator in separators {
+    var first = csv.reader(text, separator)
+    if (first.next() catch _ { false }) and has_needed_columns(first.row) { return separator }
+  }
+
+  none
+}
+
+// Whether the text begins as a log does, whatever its rows are like.
+pub fn has_headings(text: Str) -> Bool { find_separator(text) is not none }
+
 // The people met so far. The first spelling of a name is the one that's printed.
 type Directory { names: List<Text> = [], people: Map<Text, Person> = Map() }
 
@@ -89,7 +109,7 @@ fn read_call(row: csv.Reader, edit directory: Directory) -> Call {
 fn read_rows(text: Str) -> Log {
   var row = csv.named_reader(text, csv.guess_separator(text))
   row.rename_columns(column_name)
-  if not ["time", "caller", "callee"].all(name => row.names.has(name)) {
+  if not has_needed_columns(row.names) {
     fail BadLog { line: row.line, problem: "expected the headings time, caller and callee" }
   }
 

@@ -32,24 +32,10 @@ type Product = packet | advice | log
 
 type Failure = bad_log(log.BadLog) | read_failed(Text) | out_is_log | write_failed(Text)
 
-// Standard input may be a file too, as in `callers - -o night.csv < night.csv`.
-fn read_log(source: Path?, out: Path?) -> List<u8> {
-  file = match source {
-    some(path) => io.open(path)
-    none => io.open_stdin() else return io.read_stdin()
-  }
-
-  if out is some(path) and io.stat(path) is some(existing) and existing.is_same_file(file.stat()) {
-    fail Failure.out_is_log
-  }
-
-  file.read_all()
-}
-
 fn log_text(options: Options) -> Text {
   file = options.log
     else return town.invent_log(options.seed else default_seed, options.calls else default_calls)
-  bytes = read_log(file.path(), options.out?.path()) catch io.Error(e) {
+  bytes = io.reader_or_stdin(file.path()).read_all() catch io.Error(e) {
     fail Failure.read_failed("{e}")
   }
 
@@ -70,11 +56,23 @@ fn make(options: Options, text: Str) -> Text {
   }
 }
 
+// This goes by what the file holds, since a pipe doesn't show which file it came from.
+fn holds_a_log(path: Path) -> Bool {
+  io.stat(path)?.kind == :file and log.has_headings(io.read(path).utf8_lossy())
+}
+
+fn save(options: Options, output: Str) {
+  is_new_log = options.log is none and options.print is :log
+  if not is_new_log and options.out is some(out) and holds_a_log(out.path()) {
+    fail Failure.out_is_log
+  }
+
+  io.save_or_print(options.out?.path(), add => add(output))
+}
+
 fn run(options: Options) {
   output = make(options, log_text(options))
-  io.save_or_print(options.out?.path(), add => add(output)) catch e {
-    fail Failure.write_failed("{e}")
-  }
+  save(options, output) catch io.Error(e) { fail Failure.write_failed("{e}") }
 }
 
 fn report_error(exit_code: u8, message: Str) -> u8 {
