@@ -34,6 +34,14 @@ test "headings may be in any order and case, with others among them" {
   expect callers("To;Note;WHEN; From\nB;hello;23:50;A\n") == "A"
 }
 
+test "commas in a log's cells don't hide its semicolons" {
+  expect callers("time;from;to;notes (who, what, where, why, when)\n23:50;Smith, J;B;\n")
+    == "Smith, J"
+
+  row = "23:50;Smith, J;B\n"
+  expect read("time;from;to\n{row}23:51 Smith, J B\n{row}{row}") fails BadLog { line: 3, .. }
+}
+
 test "one person may be spelled in several ways" {
   log = read("time,caller,callee\n23:50,Aunt Zoë,Bo\n23:51, bo ,AUNT  ZOË\n")
   expect log.names == ["Aunt Zoë", "Bo"]
