@@ -42,6 +42,27 @@ test "commas in a log's cells don't hide its semicolons" {
   expect read("time;from;to\n{row}23:51 Smith, J B\n{row}{row}") fails BadLog { line: 3, .. }
 }
 
+type Marks = Int where 0 <= it <= 5
+
+test "the separator is the one between the headings, whatever the cells hold" (
+  in_heading: Marks,
+  in_name: Marks,
+  before: Marks,
+  after: Marks,
+) {
+  (between, inside) = (each(",", ";", "\t", "|"), each(",", ";", "|"))
+  if between == inside { return }
+  name = "A{"{inside} J".repeat(in_name)}"
+  row = ["23:50", name, "B", "\n"].join(between)
+  head = ["time", "from", "to", "note{"{inside} x".repeat(in_heading)}\n"].join(between)
+    + row.repeat(before)
+  expect callers(head + row.repeat(after)) == List.filled(before + after, name).join(" ")
+
+  var line = 0
+  _ = read("{head}23:50 {name} B\n{row.repeat(after)}") catch BadLog(e) { line = e.line }
+  expect line == 2 + before
+}
+
 test "one person may be spelled in several ways" {
   log = read("time,caller,callee\n23:50,Aunt Zoë,Bo\n23:51, bo ,AUNT  ZOË\n")
   expect log.names == ["Aunt Zoë", "Bo"]
