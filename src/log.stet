@@ -107,7 +107,8 @@ fn read_call(row: csv.Reader, edit directory: Directory) -> Call {
 }
 
 fn read_rows(text: Str) -> Log {
-  var row = csv.named_reader(text, csv.guess_separator(text))
+  // If no separator gives the headings, the guess only serves to say what's wrong with them.
+  var row = csv.named_reader(text, find_separator(text) else csv.guess_separator(text))
   row.rename_columns(column_name)
   if not has_needed_columns(row.names) {
     fail BadLog { line: row.line, problem: "expected the headings time, caller and callee" }
