@@ -34,6 +34,10 @@ test "headings may be in any order and case, with others among them" {
   expect callers("To;Note;WHEN; From\nB;hello;23:50;A\n") == "A"
 }
 
+test "a column that's ignored may be there twice" {
+  expect callers("time,from,note,to,note\n23:50,A,x,B,y\n") == "A"
+}
+
 test "commas in a log's cells don't hide its semicolons" {
   expect callers("time;from;to;notes (who, what, where, why, when)\n23:50;Smith, J;B;\n")
     == "Smith, J"
