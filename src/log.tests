@@ -38,6 +38,31 @@ test "a column that's ignored may be there twice" {
   expect callers("time,from,note,to,note\n23:50,A,x,B,y\n") == "A"
 }
 
+table Extra | heading: Str {
+  note      | "note"
+  shouted   | "NOTE "
+  blank     | ""
+  similar   | "time zone"
+}
+
+test "other columns change nothing, wherever they are" (extras: List<(Extra, u8)>) {
+  var headings: List<Text> = ["time", "from", "to", "seconds"]
+  var cells: List<Text> = ["23:50", "A", "B", "9"]
+  plain = read("{headings.join(",")}\n{cells.join(",")}\n")
+  for (extra, place) in extras {
+    at = Int(place) % (cells.size + 1)
+    headings.insert(at, extra.heading)
+    cells.insert(at, "0")
+  }
+
+  expect read("{headings.join(",")}\n{cells.join(",")}\n") == plain
+}
+
+test "a column that's read may not be there twice, by either of its names" {
+  again = each("time", "WHEN", "caller", "from", "to", "duration")
+  expect read("\ntime,from,to,seconds,{again}\n23:50,A,B,9,9\n") fails BadLog { line: 2, .. }
+}
+
 test "commas in a log's cells don't hide its semicolons" {
   expect callers("time;from;to;notes (who, what, where, why, when)\n23:50;Smith, J;B;\n")
     == "Smith, J"
@@ -94,6 +119,7 @@ test "a bad row is reported by its line" {
     "23:51,A,B,-1",
     "23:51,A,B,1.5",
     "23:51,A,B",
+    "23:51,A,B,1,1",
     "23:51,\"A,B,1",
   )
 
