@@ -28,7 +28,7 @@
 - Either every row has a date or none has, and the same goes for time zones. A zone decides the
   order of calls, but times and midnight go by the clock as it's written.
 - Semicolons, tabs or bars may separate the cells. It goes by what's between the headings.
-- Other columns are ignored. A heading that appears twice is refused.
+- Other columns are ignored. A log is refused if it has one of README.md's columns twice.
 - With neither a seconds nor an answered column, every call was answered, and has the smallest leaf.
 - Names that differ only in case or spacing are one person, who's printed as first spelled.
 - A log with no calls makes a packet that "lies dormant".

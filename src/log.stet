@@ -22,20 +22,17 @@ table Column | alias: Str {
   answered   | "connected"
 }
 
-fn column_name(heading: Str) -> Text {
+// Returns none for a column that's ignored.
+fn column_headed(heading: Str) -> Column? {
   name = heading.trim().lower_ascii()
-  if Column.all.first_where(column => column.alias == name) is some(column) {
-    return "{column.name}"
-  }
-
-  name
+  Column.all.first_where(column => column.name == name or column.alias == name)
 }
 
 const separators: [csv.Separator; 4] = [',', ';', '\t', '|']
 
 fn has_needed_columns(headings: [Text]) -> Bool {
-  names = headings.map(column_name)
-  ["time", "caller", "callee"].all(name => names.has(name))
+  columns = headings.filter_map(column_headed)
+  columns.has(:time) and columns.has(:caller) and columns.has(:callee)
 }
 
 // Returns the separator that splits the first row into a log's headings, if any does.
@@ -60,17 +57,20 @@ fn Directory.look_up(edit self, name: Str) -> Person {
   person
 }
 
-fn cell(row: csv.Reader, column: Column) -> Str? { row.get(column.name).map(text => text.trim()) }
+// `columns` says what each of the cells is.
+type Row { line: Int, columns: [Column?], cells: [Text] } where cells.size == columns.size
 
-fn required_cell(row: csv.Reader, column: Column) -> Str {
+fn cell(row: Row, column: Column) -> Str? { row.cells[try row.columns.find(column)].trim() }
+
+fn required_cell(row: Row, column: Column) -> Str {
   cell(row, column) else panic("the heading was checked")
 }
 
-fn bad_cell(row: csv.Reader, column: Column, expected: Str) -> BadLog {
+fn bad_cell(row: Row, column: Column, expected: Str) -> BadLog {
   BadLog { line: row.line, problem: "the {column.name} column needs {expected}" }
 }
 
-fn read_name(row: csv.Reader, column: Column) -> Text {
+fn read_name(row: Row, column: Column) -> Text {
   name = unicode.words(required_cell(row, column)).join(" ")
   if unicode.display_width(name) == 0 or name.char_list().any(c => c.is_unsafe_to_print()) {
     fail bad_cell(row, column, "a name that can be printed")
@@ -79,7 +79,7 @@ fn read_name(row: csv.Reader, column: Column) -> Text {
   name
 }
 
-fn read_seconds(row: csv.Reader) -> Size? {
+fn read_seconds(row: Row) -> Size? {
   text = try cell(row, :seconds)
   if text.is_empty() { return none }
   number = text.to_int() else fail bad_cell(row, :seconds, "a whole number")
@@ -87,7 +87,7 @@ fn read_seconds(row: csv.Reader) -> Size? {
   seconds
 }
 
-fn read_is_answered(row: csv.Reader, seconds: Size?) -> Bool {
+fn read_is_answered(row: Row, seconds: Size?) -> Bool {
   answer = cell(row, :answered) else return cell(row, :seconds) is none or (seconds else 0) > 0
   match answer.lower_ascii() {
     "yes" | "true" | "1" => true
@@ -96,7 +96,7 @@ fn read_is_answered(row: csv.Reader, seconds: Size?) -> Bool {
   }
 }
 
-fn read_call(row: csv.Reader, edit directory: Directory) -> Call {
+fn read_call(row: Row, edit directory: Directory) -> Call {
   at = Stamp.parse(required_cell(row, :time))
     else fail bad_cell(row, :time, "a time such as 23:52 or 2026-12-31 23:52:10")
   caller = directory.look_up(read_name(row, :caller))
@@ -106,16 +106,32 @@ fn read_call(row: csv.Reader, edit directory: Directory) -> Call {
   Call { at, caller, callee, is_answered, seconds: if is_answered { seconds } else { none } }
 }
 
-fn read_rows(text: Str) -> Log {
-  // If no separator gives the headings, the guess only serves to say what's wrong with them.
-  var row = csv.named_reader(text, find_separator(text) else csv.guess_separator(text))
-  row.rename_columns(column_name)
-  if not has_needed_columns(row.names) {
-    fail BadLog { line: row.line, problem: "expected the headings time, caller and callee" }
+fn read_headings(edit reader: csv.Reader) -> List<Column?> {
+  if not (reader.next() and has_needed_columns(reader.row)) {
+    fail BadLog { line: reader.line, problem: "expected the headings time, caller and callee" }
   }
 
+  columns = reader.row.map(column_headed)
+  for column in Column.all {
+    if columns.count(each => each == column) > 1 {
+      fail BadLog { line: reader.line, problem: "there's more than one {column.name} column" }
+    }
+  }
+
+  columns
+}
+
+fn read_rows(text: Str) -> Log {
+  // If no separator gives the headings, the guess only serves to say what's wrong with them.
+  var reader = csv.reader(text, find_separator(text) else csv.guess_separator(text))
+  columns = read_headings(edit reader)
   var directory = Directory {}, calls = List<Call>()
-  while row.next() {
+  while reader.next() {
+    if reader.row.size != columns.size {
+      fail csv.ParseError { line: reader.line, kind: :wrong_cell_count }
+    }
+
+    row = Row { line: reader.line, columns, cells: reader.row }
     call = read_call(row, edit directory)
     if calls.first() is some(first) and not call.at.has_form_of(first.at) {
       fail bad_cell(row, :time, "a date and a zone on every row or on none")
