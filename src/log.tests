@@ -109,6 +109,11 @@ test "whether a call was answered" {
     == [(false, none), (true, 0)]
 }
 
+test "any kind of space may be around a heading" {
+  space = each(" ", "\u{a0}", "\u{3000}")
+  expect outcomes("time,from,to,{space}Seconds{space}\n23:50,A,B,0\n") == [(false, none)]
+}
+
 test "a bad row is reported by its line" {
   row = each(
     "soon,A,B,1",
