@@ -24,7 +24,7 @@ table Column | alias: Str {
 
 // Returns none for a column that's ignored.
 fn column_headed(heading: Str) -> Column? {
-  name = heading.trim().lower_ascii()
+  name = unicode.name_key(heading)
   Column.all.first_where(column => column.name == name or column.alias == name)
 }
 
