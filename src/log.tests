@@ -30,6 +30,10 @@ test "a zone decides the order, but not the time that's printed" {
   expect log.calls.map(call => call.at.spoken()) == ["12:10 a.m.", "11:30 p.m."]
 }
 
+test "the date may have a column of its own" {
+  expect callers("date,time,from,to\n2026-12-30,23:55,A,B\n2026-12-31,23:50,B,C\n") == "A B"
+}
+
 test "headings may be in any order and case, with others among them" {
   expect callers("To;Note;WHEN; From\nB;hello;23:50;A\n") == "A"
 }
