@@ -34,6 +34,32 @@ test "the date may have a column of its own" {
   expect callers("date,time,from,to\n2026-12-30,23:55,A,B\n2026-12-31,23:50,B,C\n") == "A B"
 }
 
+type Day = Int where 10 <= it <= 31
+
+test "a date means the same in its own column as before the time" (times: List<(Day, Hour)>) {
+  zone = each("", "-05:00")
+  var joined = "time,from,to\n", apart = "time,from,to,Date\n"
+  for row, (day, hour) in times {
+    joined.add("2026-12-{day} {hour}:30{zone},{row},A\n")
+    apart.add("{hour}:30{zone},{row},A,2026-12-{day}\n")
+  }
+
+  expect read(apart) == read(joined)
+}
+
+test "a date is never passed over or guessed at" {
+  date = each("01/02/2027", "Friday", "2027-02-30", "")
+  expect read("date,time,from,to\n2026-12-31,23:50,A,B\n{date},00:10,B,C\n") fails BadLog {
+    line: 3,
+    ..,
+  }
+}
+
+test "a time that has its date needs none from the date column" {
+  expect read("date,time,from,to\nThursday,2026-12-31 23:50,A,B\n")
+    == read("time,from,to\n2026-12-31 23:50,A,B\n")
+}
+
 test "headings may be in any order and case, with others among them" {
   expect callers("To;Note;WHEN; From\nB;hello;23:50;A\n") == "A"
 }
