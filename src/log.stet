@@ -1,5 +1,6 @@
 // A night's calls, and how they're read from CSV.
 import csv
+import time
 import unicode
 import ./clock { Stamp }
 
@@ -14,8 +15,9 @@ pub data Log { names: List<Text>, calls: List<Call> }
 
 pub data BadLog { line: Int, problem: Text }
 
-table Column | alias: Str {
+table Column | alias: Str? {
   time       | "when"
+  date       | none
   caller     | "from"
   callee     | "to"
   seconds    | "duration"
@@ -70,6 +72,18 @@ fn bad_cell(row: Row, column: Column, expected: Str) -> BadLog {
   BadLog { line: row.line, problem: "the {column.name} column needs {expected}" }
 }
 
+// The date column is for a time that has no date of its own.
+fn read_time(row: Row) -> Stamp {
+  (date, written) = (cell(row, :date) else "", required_cell(row, :time))
+  var at = Stamp.parse(written)
+  if not date.is_empty() and at?.date is none {
+    if time.Date.parse(date) is none { fail bad_cell(row, :date, "a date such as 2026-12-31") }
+    at = Stamp.parse("{date} {written}")
+  }
+
+  at else fail bad_cell(row, :time, "a time such as 23:52 or 2026-12-31 23:52:10")
+}
+
 fn read_name(row: Row, column: Column) -> Text {
   name = unicode.words(required_cell(row, column)).join(" ")
   if unicode.display_width(name) == 0 or name.char_list().any(c => c.is_unsafe_to_print()) {
@@ -97,8 +111,7 @@ fn read_is_answered(row: Row, seconds: Size?) -> Bool {
 }
 
 fn read_call(row: Row, edit directory: Directory) -> Call {
-  at = Stamp.parse(required_cell(row, :time))
-    else fail bad_cell(row, :time, "a time such as 23:52 or 2026-12-31 23:52:10")
+  at = read_time(row)
   caller = directory.look_up(read_name(row, :caller))
   callee = directory.look_up(read_name(row, :callee))
   seconds = read_seconds(row)
@@ -134,7 +147,7 @@ fn read_rows(text: Str) -> Log {
     row = Row { line: reader.line, columns, cells: reader.row }
     call = read_call(row, edit directory)
     if calls.first() is some(first) and not call.at.has_form_of(first.at) {
-      fail bad_cell(row, :time, "a date and a zone on every row or on none")
+      fail BadLog { line: row.line, problem: "a date or a zone has to be on every row or on none" }
     }
 
     calls.push(call)
