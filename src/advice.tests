@@ -35,6 +35,12 @@ test "nothing is said of what the log doesn't give" {
   ]
 }
 
+test "a fraction of a second can decide which call came first, and which saw midnight" {
+  expect advice_for(night("23:50:10.9,B,C,5\n23:50:10.1,A,B,5\n")).contains("Sown when A rang B.")
+  expect advice_for(night("23:59:59.9,A,B,1\n")).contains("with 1 on the line at the stroke")
+  expect not advice_for(night("00:00:00.9,A,B,1\n")).contains("at the stroke")
+}
+
 test "large figures have commas" {
   expect advice_for(night("23:00,A,B,0\n".repeat(1000))).contains("1,000 of 1,000 calls went")
 }
