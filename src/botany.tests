@@ -50,3 +50,27 @@ test "one try with a call to sprout from is enough to keep answered calls on the
   expect sow(night("23:50,A,B,9\n".repeat(6) + "23:51,C,A,9\n23:52,A,B,9\n").calls).spears
     .is_empty()
 }
+
+// Milliseconds from the stroke of midnight.
+type NearMidnight = Int where -3000 <= it <= 3000
+
+test "order and blooms go by the time as it's written, to the millisecond" (
+  times: List<NearMidnight>,
+) {
+  has_dates = each(false, true)
+  starts = times + [-1001, -1000, -999, -1, 0, 1]
+  var rows = ""
+  for start in starts {
+    (date, minute) = if start < 0 { ("2026-12-31 ", "23:59") } else { ("2027-01-01 ", "00:00") }
+    ms = start.floor_mod(60_000)
+    time = "{minute}:{(ms / 1000).zero_pad(2)}.{(ms % 1000).zero_pad(3)}"
+    rows.add("{if has_dates { date } else { "" }}{time},{start},A,1\n")
+  }
+
+  log = night(rows)
+  for id, start in starts.sorted() {
+    expect log.names[log.calls[id].caller] == "{start}"
+    expect bloom(log.calls[id])
+      == if start > 0 { :open } else if start + 1000 > 0 { :gilded } else { :furled }
+  }
+}
