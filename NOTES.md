@@ -23,7 +23,8 @@
 7. A row that can't be read is reported by its line, and never skipped or guessed at.
 
 ## Other rules that a user would notice
-- A call is received when it starts. Calls that start in the same second keep their rows' order.
+- A call is received when it starts. Times count to the millisecond, and calls that start at the
+  same time keep their rows' order.
 - A log with no dates is taken to last under a day, and to begin after its longest lull.
 - Either every row has a date or none has, and the same goes for time zones. A zone decides the
   order of calls, but times and midnight go by the clock as it's written.

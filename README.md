@@ -26,7 +26,7 @@ A log is a CSV file in UTF-8, or `-` for standard input. Its rows may be in any 
 
 | Column | Or | What it holds |
 |-|-|-|
-| time | when | `23:52`, `23:52:10`, `2026-12-31 23:52` or `2026-12-31T23:52:10-05:00` |
+| time | when | `23:52`, `23:52:10.5`, `2026-12-31 23:52` or `2026-12-31T23:52:10-05:00` |
 | date | | Optional. `2026-12-31`, for a time that has no date of its own |
 | caller, callee | from, to | Names |
 | seconds | duration | Optional. 0 or an empty cell means that nobody answered |

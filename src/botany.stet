@@ -47,14 +47,18 @@ pub type Bloom = bud | furled | open | gilded
 
 pub fn bloom(call: Call) -> Bloom {
   spec is_small_hours = call.at.second < 12 * 3600
-  spec sees_midnight = call.at.second == 0 or call.at.second + (call.seconds else 0) > 24 * 3600
+  spec start_ms = call.at.second * 1000 + call.at.ms
+  spec sees_midnight = start_ms == 0 or start_ms + (call.seconds else 0) * 1000 > 24 * 3_600_000
   claim (result == :bud) == not call.is_answered
   claim (result == :gilded) == (call.is_answered and sees_midnight)
   claim (result == :open) == (call.is_answered and is_small_hours and not sees_midnight)
 
   if not call.is_answered { return :bud }
-  until_midnight = clock.day - call.at.second
-  if call.at.second == 0 or (call.seconds else 0) > until_midnight { return :gilded }
+  ms_to_midnight = (clock.day - call.at.second) * 1000 - call.at.ms
+  if ms_to_midnight == clock.day * 1000 or (call.seconds else 0) > ms_to_midnight / 1000 {
+    return :gilded
+  }
+
   if call.at.second < clock.noon { :open } else { :furled }
 }
 

@@ -7,26 +7,30 @@ pub const noon = 43_200
 // Seconds since midnight, by the clock on the wall.
 pub type DaySecond = Int where 0 <= it < day
 
-// A time as it was written. `offset` is in minutes east of UTC.
-pub data Stamp { date: time.Date?, second: DaySecond, offset: time.Offset? }
+// Milliseconds past the second.
+pub type Fraction = Int where 0 <= it < 1000
 
-// Reads 23:52, 23:52:10, either of those after a date, or an RFC 3339 timestamp.
+// A time as it was written. `offset` is in minutes east of UTC.
+pub data Stamp { date: time.Date?, second: DaySecond, ms: Fraction, offset: time.Offset? }
+
+// Reads 23:52, 23:52:10, 23:52:10.5, any of those after a date, or an RFC 3339 timestamp.
 pub fn Stamp.parse(text: Str) -> Stamp? {
-  if day_second(text) is some(second) { return Stamp { date: none, second, offset: none } }
+  if parse_time(text) is some(at) { return at }
 
   (date_text, after) = if text.has('T') { text.cut('T') } else { text.cut(' ') }
   date = try time.Date.parse(date_text)
   rest = try after
-  if day_second(rest) is some(second) { return Stamp { date, second, offset: none } }
+  if parse_time(rest) is some(at) { return Stamp { ..at, date } }
 
   zone_at = try rest.bytes.find_where(byte => byte is 'Z' | '+' | '-')
-  second = try day_second(rest[..zone_at])
-  Stamp { date, second, offset: try parse_offset(rest[zone_at..]) }
+  at = try parse_time(rest[..zone_at])
+  Stamp { ..at, date, offset: try parse_offset(rest[zone_at..]) }
 }
 
-fn day_second(text: Str) -> DaySecond? {
+fn parse_time(text: Str) -> Stamp? {
   padded = if text.get(1) == ':' { "0{text}" } else { "{text}" }
-  (try time.TimeOfDay.parse(padded)).ms_since_midnight() / 1000
+  ms = (try time.TimeOfDay.parse(padded)).ms_since_midnight()
+  Stamp { date: none, second: ms / 1000, ms: ms % 1000, offset: none }
 }
 
 fn parse_offset(text: Str) -> time.Offset? {
@@ -39,25 +43,31 @@ pub fn Stamp.has_form_of(self, other: Stamp) -> Bool {
   (@date is none) == (other.date is none) and (@offset is none) == (other.offset is none)
 }
 
-// A key that sorts stamps of one form. Those with no date are counted from `opening`.
+// Milliseconds that sort stamps of one form. Those with no date are counted from `opening`.
 pub fn Stamp.order(self, opening: DaySecond) -> Int {
-  date = @date else return (@second - opening).floor_mod(day)
-  date.day_number() * day + @second - (@offset else 0) * 60
+  seconds = match @date {
+    some(date) => date.day_number() * day + @second - (@offset else 0) * 60
+    none => (@second - opening).floor_mod(day)
+  }
+
+  seconds * 1000 + @ms
 }
 
 // A time with a date is earlier exactly if it's earlier in UTC. With no date, time runs on from
 // `opening`, through midnight.
 pub proof fn stamps_sort_by_time(a: Stamp, b: Stamp, opening: DaySecond) {
   claim if a.date is some(first) and b.date is some(second) {
-    (a.order(opening) < b.order(opening))
-      == ((first.day_number() - second.day_number()) * 24 * 3600 + a.second - b.second
-        < 60 * ((a.offset else 0) - (b.offset else 0)))
+    apart = (first.day_number() - second.day_number()) * 24 * 3600
+      + a.second
+      - b.second
+      - 60 * ((a.offset else 0) - (b.offset else 0))
+    (a.order(opening) < b.order(opening)) == (apart < 0 or (apart == 0 and a.ms < b.ms))
   }
 
   claim if a.date is none and b.date is none {
     (a.order(opening) < b.order(opening))
       == if (a.second < opening) == (b.second < opening) {
-        a.second < b.second
+        a.second < b.second or (a.second == b.second and a.ms < b.ms)
       } else {
         b.second < opening
       }

@@ -11,7 +11,7 @@ test "a night has the calls that were asked for, and nobody talks on two lines" 
 
   var free_at = List.filled(night.names.size, Int.min_value())
   for call in night.calls {
-    start = call.at.order(0)
+    start = call.at.order(0) / 1000
     expect call.caller != call.callee and free_at[call.caller] <= start
     if call.seconds is some(seconds) {
       expect free_at[call.callee] <= start
