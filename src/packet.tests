@@ -47,3 +47,16 @@ test "the wrapper has the town, the totals and the advice" {
     expect document.contains(">{words}</text>")
   }
 }
+
+// A viewer takes a figure that comes straight after right-to-left letters as part of their run, and
+// shows it on their left. Only a Latin letter or a left-to-right mark between them prevents that.
+fn has_figure_out_of_place(text: Str, right_to_left: Str) -> Bool {
+  text.split_text(right_to_left).list()[1..].any(after => {
+    next = after.char_list().first_where(c => c.is_digit() or c is 'a'..='z' | '\u{200e}')
+    next is some(c) and c.is_digit()
+  })
+}
+
+test "the time stays after a Hebrew name" {
+  expect not has_figure_out_of_place(svg(night("23:52,שרה,Bob,60\n"), none), "שרה")
+}
