@@ -60,3 +60,13 @@ fn has_figure_out_of_place(text: Str, right_to_left: Str) -> Bool {
 test "the time stays after a Hebrew name" {
   expect not has_figure_out_of_place(svg(night("23:52,שרה,Bob,60\n"), none), "שרה")
 }
+
+test "no figure anywhere on a packet swaps places with a name" (rows: List<Row>) {
+  name = each("שרה", "محمد", "𞤀𞤣𞤤")
+  drawn = night_of(rows).calls.map(call => {
+    "23:52,{call.caller} {name},{call.callee} {name},{call.seconds else 0}\n"
+  })
+
+  spear = "23:53,{name},Miss {name},0\n".repeat(6)
+  expect not has_figure_out_of_place(svg(night(drawn.join("") + spear), none), name)
+}
