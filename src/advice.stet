@@ -2,6 +2,7 @@
 import ./botany { Garden }
 import ./clock
 import ./figures
+import ./lettering { before_figure }
 import ./log { Log, Person }
 
 pub data Advice { remark: Text, facts: Text }
@@ -136,9 +137,10 @@ fn asparagus(night: Log, garden: Garden) -> Advice? {
     answered => "got through {answered.with_commas()} times"
   }
 
+  callee = before_figure(night.names[call.callee])
   Advice {
     remark: "Asparagus cannot be forced.",
-    facts: "{night.names[call.caller]} tried {night.names[call.callee]} {tries.size.with_commas()} times, and {outcome}.",
+    facts: "{night.names[call.caller]} tried {callee} {tries.size.with_commas()} times, and {outcome}.",
   }
 }
 

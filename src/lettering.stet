@@ -56,6 +56,18 @@ pub fn Style.wrap(self, text: Str, width: F64) -> List<Text> {
   rows
 }
 
+// The blocks that Unicode keeps for Hebrew, Arabic and other such scripts.
+fn is_right_to_left(c: Char) -> Bool {
+  Int(c) is 0x590..=0x8ff | 0xfb1d..=0xfdff | 0xfe70..=0xfefc | 0x1_0800..=0x1_0fff
+    | 0x1_e800..=0x1_efff
+}
+
+// Use this for a name that a figure follows. A viewer would put the figure on the left of a
+// right-to-left name, so such a name is closed with an invisible left-to-right mark.
+pub fn before_figure(name: Str) -> Text {
+  if name.char_list().any(is_right_to_left) { "{name}\u{200e}" } else { "{name}" }
+}
+
 // `start` is the left end of the baseline.
 pub data Line { text: Text, style: Style, start: Point }
 

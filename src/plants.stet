@@ -1,6 +1,7 @@
 // Turns each family of calls into a plant.
 import ./botany { Garden }
 import ./geometry { Side }
+import ./lettering { before_figure }
 import ./log { Call, Log }
 import ./stalk { Sprig, Stalk, Sway }
 
@@ -33,7 +34,7 @@ fn Nursery.sprig(self, id: Size) -> Sprig {
   Sprig {
     call: id,
     name: @night.names[call.callee],
-    detail: "from {@night.names[call.caller]}, {call.at.dial()}",
+    detail: "from {before_figure(@night.names[call.caller])}, {call.at.dial()}",
     leaf_length: leaf_length(call) else 0.0,
   }
 }
@@ -81,7 +82,7 @@ pub fn Nursery.grow_spear(self, tries: [Size]) -> Stalk {
   first = @night.calls[tries[0]]
   stem.add_heading(
     @night.names[first.caller],
-    "tried {@night.names[first.callee]} {tries.size.with_commas()} times",
+    "tried {before_figure(@night.names[first.callee])} {tries.size.with_commas()} times",
   )
 
   widest_gap = max(150 / tries.size, 2)
