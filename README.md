@@ -50,7 +50,8 @@ it big. 10,000 calls take a second or two, and make about 20 MB.
   none.
 - A call is classed as a bud exactly if it was unanswered, and as open or gilded exactly if it was
   answered between midnight and noon or ran over midnight.
-- The length worked out for a leaf is never less for a longer conversation.
+- The length worked out for a leaf is never less for a longer conversation. Doubling one of between
+  30 seconds and an hour always makes it greater.
 - The longest chain, conversation and spear that are found for the advice are the longest. Each
   person's count of greetings passed on, and of calls from which nothing grew, is exact. Whoever is
   picked from such a list is named most often in it.

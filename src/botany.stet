@@ -75,6 +75,12 @@ pub proof fn longer_talk_never_has_a_shorter_leaf(shorter: Size, longer: Size) {
   claim leaf_length(shorter) <= leaf_length(longer)
 }
 
+// Within the usual lengths of a call, the difference is large enough to see.
+pub proof fn twice_the_talk_has_a_longer_leaf(shorter: Size, longer: Size) {
+  require 30 <= shorter <= 3600 and 2 * shorter <= longer
+  claim leaf_length(shorter) + 10 < leaf_length(longer)
+}
+
 const fewest_tries = 6
 
 // Those of the first `count` calls that are from one person to one number, in order.
