@@ -10,6 +10,17 @@
   if most went unanswered or none had a call to sprout from.
 - **Which midnight, in a log of several days?** Every one. Flowers open at midnight and close at
   noon.
+- **Should the rows' order count for more?** It only settles ties, with the upper row first. So in a
+  log that's newest first and gives only minutes, a reply in the same minute comes before the call
+  that it answers. And with no dates, 06:00, 07:00, 22:00 begins at 22:00, after its longest lull.
+  The alternative is to follow the rows whenever they run steadily up or down.
+- **Should an ignored column get a warning?** It gets none. So a log headed `Duration (s)` has no
+  seconds, and every call in it counts as answered.
+- **May a quoted cell run over several lines?** Taken as yes, as in any CSV. So two ditto marks (")
+  in one column make a single cell, and the rows after the first, up to the second, are lost in it.
+  The alternative is to refuse such cells, and with them any note of several lines.
+- **Are names that only look alike one person?** Taken as no. O'Neill and O’Neill are two people, and
+  so are Bob and Bob with a zero-width space.
 
 ## Rules that must always hold
 1. Every call is exactly one cord, and I can follow it from its caller's jack, by way of the jack
@@ -32,6 +43,8 @@
 - Other columns are ignored. A log is refused if it has one of README.md's columns twice.
 - With neither a seconds nor an answered column, every call was answered, and has the smallest leaf.
 - Names that differ only in case or spacing are one person, who's printed as first spelled.
+- Each name is held to a width that's estimated for Times, so one in another script may look
+  squeezed or stretched.
 - A log with no calls makes a packet that "lies dormant".
 - A cord has its caller's color below the soil. Nine colors are shared among everyone.
 - If anything sprouted from a call, twine is tied just below its flower, around it and all that

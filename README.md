@@ -17,7 +17,8 @@ Build it with `stet release -o out/callers`. Then:
     out/callers night.csv --town "Nether Wallop" -o mine.svg
     out/callers night.csv --print advice               # just the growing advice
 
-A log is a CSV file in UTF-8, or `-` for standard input. Its rows may be in any order.
+A log is a CSV file in UTF-8, or `-` for standard input. Its rows may be in any order, but of two
+calls at the same time, the upper is taken to be first.
 
     time,caller,callee,seconds
     23:52,Aunt Mabel,Aunt Ida,340
@@ -40,8 +41,8 @@ it big. 10,000 calls take a second or two, and make about 20 MB.
 
 ## What's proved, and what's only tested
 **Proved,** for any list of calls:
-- Putting calls in order loses none, goes by their time, and keeps ties in their rows' order. The
-  time that's picked to begin a night with no dates is one that ends its longest lull.
+- Putting calls in order loses none, goes by their time to the millisecond, and keeps ties in their
+  rows' order. The second that's picked to begin a night with no dates ends its longest lull.
 - The call that's found for another to sprout from is the last one that its caller answered, and
   none is found only if there was none.
 - One person's calls to one number make a spear of asparagus exactly if there are six or more, and
