@@ -94,3 +94,20 @@ test "any other file is replaced" with scenarios {
     expect read_file("out") == packet
   })
 }
+
+test "ditto marks don't swallow calls" with scenarios {
+  (rows, line) = each(
+    ("23:50,Ann,Bob,60,party\n23:51,Bob,Cy,60,\"\n23:52,Cy,Di,0,\"\n", 3),
+    (
+      "23:49,Zed,\"Big \"\"Al\"\", Jr\",5,\n23:50,Ann,Bob,60,\n23:51,\",Cy,60,\n23:52,Bob,Di,0,\n23:53,\",Ed,30,\n",
+      4,
+    ),
+  )
+
+  options = each("--print advice", "--print log", "-o packet.svg")
+  with_tool(() => {
+    expect run_command("- {options}", input: "time,caller,callee,seconds,note\n{rows}")
+      == CommandResult { exit_code: 1, stderr: "callers: line {line}: a quote isn't closed\n" }
+    expect read_file("packet.svg") is none
+  })
+}
