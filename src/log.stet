@@ -180,6 +180,11 @@ fn put_in_order(edit calls: List<Call>, opening: clock.DaySecond) {
 }
 
 pub fn read(text: Str) -> Log {
+  // There's one call for each line that isn't blank, apart from the headings.
+  claim if succeeds {
+    result.calls.size == text.lines().count(line => not line.is_empty()) - 1
+  }
+
   var log = read_rows(text) catch csv.ParseError(e) {
     fail BadLog { line: e.line, problem: "{e.kind.message()}" }
   }

@@ -183,6 +183,43 @@ test "the line is right wherever the bad row is, even if it isn't UTF-8" (
   expect line == 2 + before.sum(filler => filler.lines)
 }
 
+// How a cell may be written, where # stands for its words.
+table Quoting | is_closed: Bool | form: Str {
+  bare        | true            | "#"
+  quoted      | true            | "\"#\""
+  ditto       | false           | "\""
+  opened      | false           | "\"#"
+  doubled     | false           | "\"#\"\""
+  only_closed | false           | "#\""
+}
+
+type Place = Int where 0 <= it < 4
+
+test "each line is its own call, or the first with an odd quote is refused" (
+  in_headings: Quoting?,
+  rows: List<(Quoting, Bool)>,
+  place: Place,
+) {
+  (between, ending) = (each(",", ";", "\t", "|"), each("\n", "\r\n"))
+  var lines = List<Text>(), bad_lines = List<Int>()
+  for row, (quoting, has_gap) in [(in_headings else :bare, false)] + rows {
+    var cells: List<Text> = ["time", "from", "to", "note"]
+    if row > 0 { cells = ["23:50", "{row}", "B", "hats"] }
+    cells[place] = quoting.form.replace("#", cells[place])
+    if has_gap { lines.push("") }
+    lines.push(cells.join(between))
+    if not quoting.is_closed { bad_lines.push(lines.size) }
+  }
+
+  text = lines.join(ending) + each("", ending)
+  var refused_at: Int? = none
+  _ = read(text) catch BadLog(e) { refused_at = e.line }
+  expect refused_at == bad_lines.first()
+  if refused_at is none {
+    expect callers(text) == List.filled_by(rows.size, row => "{row + 1}").join(" ")
+  }
+}
+
 expect read("\n\ntime,caller\n") fails BadLog { line: 3, .. }
 
 expect read("time,from,to\n2026-12-31 23:50,A,B\n2026-12-31 23:51Z,A,B\n") fails BadLog {
