@@ -16,9 +16,6 @@
   The alternative is to follow the rows whenever they run steadily up or down.
 - **Should an ignored column get a warning?** It gets none. So a log headed `Duration (s)` has no
   seconds, and every call in it counts as answered.
-- **May a quoted cell run over several lines?** Taken as yes, as in any CSV. So two ditto marks (")
-  in one column make a single cell, and the rows after the first, up to the second, are lost in it.
-  The alternative is to refuse such cells, and with them any note of several lines.
 - **Are names that only look alike one person?** Taken as no. O'Neill and O’Neill are two people, and
   so are Bob and Bob with a zero-width space.
 
@@ -32,6 +29,8 @@
 5. Every figure in the advice is true of my log.
 6. However crowded the night, no name is shrunk, cut short or covered.
 7. A row that can't be read is reported by its line, and never skipped or guessed at.
+8. Every line after the headings, unless blank, is exactly one cord, or else the log is refused by
+   line.
 
 ## Other rules that a user would notice
 - A call is received when it starts. Times count to the millisecond, and calls that start at the
@@ -39,6 +38,7 @@
 - A log with no dates is taken to last under a day, and to begin after its longest lull.
 - Either every row has a date or none has, and the same goes for time zones. A zone decides the
   order of calls, but times and midnight go by the clock as it's written.
+- A quote that's left open is reported on the line where it opens, in any column or in the headings.
 - Semicolons, tabs or bars may separate the cells. It goes by what's between the headings.
 - Other columns are ignored. A log is refused if it has one of README.md's columns twice.
 - With neither a seconds nor an answered column, every call was answered, and has the smallest leaf.

@@ -33,6 +33,9 @@ calls at the same time, the upper is taken to be first.
 | seconds | duration | Optional. 0 or an empty cell means that nobody answered |
 | answered | connected | Optional. `yes` or `no`, which overrules the seconds |
 
+A row is one line. A cell may be in quotes, but they have to close on that line, so a ditto mark (")
+or a note of several lines is a mistake in the log.
+
 It exits with 1 for a mistake in the log, 2 for a wrong option or a file that can't be read, and 3 if
 the output can't be written.
 
@@ -40,6 +43,9 @@ Names are always set at the same size, and a crowded night makes a larger packet
 it big. 10,000 calls take a second or two, and make about 20 MB.
 
 ## What's proved, and what's only tested
+**Proved,** for any log that's accepted: it has as many calls as it has lines after the headings,
+leaving out blank ones.
+
 **Proved,** for any list of calls:
 - Putting calls in order loses none, goes by their time to the millisecond, and keeps ties in their
   rows' order. The second that's picked to begin a night with no dates ends its longest lull.
@@ -57,7 +63,7 @@ it big. 10,000 calls take a second or two, and make about 20 MB.
   person's count of greetings passed on, and of calls from which nothing grew, is exact. Whoever is
   picked from such a list is named most often in it.
 
-The proofs begin with calls that have been read, and stop at those lists and figures. They say
+Those proofs begin with calls that have been read, and stop at those lists and figures. They say
 nothing about how one step is handed to the next, where anything is drawn, or what's printed.
 
 **Checked on every run:** the layout has exactly one cord and one tip for each call.

@@ -47,7 +47,8 @@ fn find_separator(text: Str) -> csv.Separator? {
   none
 }
 
-// Whether the text begins as a log does, whatever its rows are like.
+// Whether the text begins as a log does, whatever its rows are like. A heading may run over several
+// lines here, since a log that's refused is still worth keeping.
 pub fn has_headings(text: Str) -> Bool { find_separator(text) is not none }
 
 // The people met so far. The first spelling of a name is the one that's printed.
@@ -119,15 +120,23 @@ fn read_call(row: Row, edit directory: Directory) -> Call {
   Call { at, caller, callee, is_answered, seconds: if is_answered { seconds } else { none } }
 }
 
-fn read_headings(edit reader: csv.Reader) -> List<Column?> {
-  if not (reader.next() and has_needed_columns(reader.row)) {
-    fail BadLog { line: reader.line, problem: "expected the headings time, caller and callee" }
-  }
+// Each line is split by itself, so a quote that's left open can't take in the lines below it.
+fn split_cells(text: Str, line: Int, separator: csv.Separator) -> List<Text> {
+  // Unlike `csv.reader`, this one doesn't pass over a byte-order mark in the middle of the file.
+  var reader = csv.reader_with_blank_lines(text, separator)
+  _ = reader.next() catch e { fail BadLog { line, problem: "{e.kind.message()}" } }
+  reader.row
+}
 
-  columns = reader.row.map(column_headed)
+const no_headings = "expected the headings time, caller and callee"
+
+fn read_headings(headings: [Text], line: Int) -> List<Column?> {
+  if not has_needed_columns(headings) { fail BadLog { line, problem: no_headings } }
+
+  columns = headings.map(column_headed)
   for column in Column.all {
     if columns.count(each => each == column) > 1 {
-      fail BadLog { line: reader.line, problem: "there's more than one {column.name} column" }
+      fail BadLog { line, problem: "there's more than one {column.name} column" }
     }
   }
 
@@ -136,18 +145,23 @@ fn read_headings(edit reader: csv.Reader) -> List<Column?> {
 
 fn read_rows(text: Str) -> Log {
   // If no separator gives the headings, the guess only serves to say what's wrong with them.
-  var reader = csv.reader(text, find_separator(text) else csv.guess_separator(text))
-  columns = read_headings(edit reader)
+  separator = find_separator(text) else csv.guess_separator(text)
+  lines = text.lines()
+  top = lines.find_where(line => not line.is_empty())
+    else fail BadLog { line: 1, problem: no_headings }
+  columns = read_headings(split_cells(lines[top], top + 1, separator), top + 1)
   var directory = Directory {}, calls = List<Call>()
-  while reader.next() {
-    if reader.row.size != columns.size {
-      fail csv.ParseError { line: reader.line, kind: :wrong_cell_count }
+  for at in top + 1..lines.size {
+    if lines[at].is_empty() { continue }
+    line = at + 1
+    cells = split_cells(lines[at], line, separator)
+    if cells.size != columns.size {
+      fail BadLog { line, problem: "{csv.ErrorKind.wrong_cell_count.message()}" }
     }
 
-    row = Row { line: reader.line, columns, cells: reader.row }
-    call = read_call(row, edit directory)
+    call = read_call(Row { line, columns, cells }, edit directory)
     if calls.first() is some(first) and not call.at.has_form_of(first.at) {
-      fail BadLog { line: row.line, problem: "a date or a zone has to be on every row or on none" }
+      fail BadLog { line, problem: "a date or a zone has to be on every row or on none" }
     }
 
     calls.push(call)
@@ -185,10 +199,7 @@ pub fn read(text: Str) -> Log {
     result.calls.size == text.lines().count(line => not line.is_empty()) - 1
   }
 
-  var log = read_rows(text) catch csv.ParseError(e) {
-    fail BadLog { line: e.line, problem: "{e.kind.message()}" }
-  }
-
+  var log = read_rows(text)
   opening = clock.opening_time(log.calls.map(call => call.at.second))
   put_in_order(edit log.calls, opening)
   log

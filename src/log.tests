@@ -156,17 +156,20 @@ test "a bad row is reported by its line" {
     "23:51,A,B",
     "23:51,A,B,1,1",
     "23:51,\"A,B,1",
+    "23:51,\"A\nB\",C,1",
+    "\u{feff}",
+    " ",
   )
 
   expect read("time,caller,callee,seconds\n23:50,A,B,1\n{row}\n") fails BadLog { line: 3, .. }
 }
 
 // What a log may have before its bad row.
-table Filler | lines: Int | text: Str {
-  row        | 1          | "23:50,A,B\n"
-  windows    | 1          | "23:50,A,B\r\n"
-  blank      | 1          | "\n"
-  broken     | 2          | "23:50,\"A\nB\",C\n"
+table Filler | text: Str {
+  row        | "23:50,A,B\n"
+  windows    | "23:50,A,B\r\n"
+  blank      | "\n"
+  quoted     | "23:50,\"A, \"\"B\"\"\",C\n"
 }
 
 test "the line is right wherever the bad row is, even if it isn't UTF-8" (
@@ -180,7 +183,7 @@ test "the line is right wherever the bad row is, even if it isn't UTF-8" (
   bytes = concat(["time,caller,callee\n", head, bad_row, tail])
   var line = 0
   _ = read(decode(bytes)) catch BadLog(e) { line = e.line }
-  expect line == 2 + before.sum(filler => filler.lines)
+  expect line == 2 + before.size
 }
 
 // How a cell may be written, where # stands for its words.

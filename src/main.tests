@@ -63,6 +63,7 @@ test "no packet or advice takes the place of a log, whatever was read" with scen
     concat([small_log]),
     concat(["\u{feff}\r\n\"To\";Note;WHEN; From\r\nBob;;23:52;Ann\r\n"]),
     concat(["time\tfrom\tto\n23:52\tZo", [0xeb], "\tBob\nnot a row\n"]),
+    concat(["time,from,to,\"long\nnote\"\n23:52,Ann,Bob,\n"]),
   )
 
   source = each("", "-", "night.csv")
