@@ -112,3 +112,26 @@ test "ditto marks don't swallow calls" with scenarios {
     expect read_file("packet.svg") is none
   })
 }
+
+const all_answered = "callers: no seconds or answered column, so every call counts as answered\n"
+
+test "a column that's ignored is named, whatever is printed" with scenarios {
+  rows = "23:50,Ann,Bob,60,\"hats, mostly\"\n00:01,Bob,Cy,0,\n"
+  text = "time,caller,callee,Duration (s),note\n{rows}"
+  stderr = "callers: ignored columns: Duration (s), note\n{all_answered}"
+  with_tool(() => {
+    expect run_command("- --print log", input: text) == CommandResult { stdout: text, stderr }
+    expect run_command("- -o packet.svg", input: text) == CommandResult { stderr }
+    expect run_command("- --print advice", input: text) == CommandResult {
+      stdout: """
+        Germinates at 11:50 p.m. Sown when Ann rang Bob.
+        Spreads by Bob. Bob made the only call that passed a greeting on.
+        Grows to 2 calls. The longest chain runs from Ann to Cy.
+        Flowers from midnight. 1 call opened.
+        Do not plant near Cy. Cy answered 1 call from which nothing grew.
+
+        """,
+      stderr,
+    }
+  })
+}
