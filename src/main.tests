@@ -135,3 +135,61 @@ test "a column that's ignored is named, whatever is printed" with scenarios {
     }
   })
 }
+
+// A column that a log may have besides the three that it needs. `named` is what a warning calls it,
+// where # stands for its position, and is none if the column is read.
+table Extra | written: Str                  | cell: Str | named: Str? {
+  seconds   | "Duration"                    | "9"       | none
+  answered  | " connected"                  | "yes"     | none
+  date      | "date"                        | ""        | none
+  note      | "note"                        | "0"       | "note"
+  spaced    | " \u{a0}Call  Type\t"         | "0"       | "Call  Type"
+  quoted    | "\"who, \"\"why\"\"\""        | "0"       | "who, \"why\""
+  empty     | ""                            | "0"       | "column #"
+  blank     | " \u{3000}"                   | "0"       | "column #"
+  colored   | "\u{1b}[31mred"               | "0"       | "\u{fffd}[31mred"
+  controls  | "\"a\tb\rc\u{9b}d\u{202e}e\"" | "0"       | "a\u{fffd}b\u{fffd}c\u{fffd}d\u{fffd}e"
+}
+
+test "every column is either read or named, from left to right" (extras: List<(Extra, u8)>)
+    with scenarios {
+  var columns: List<(Text, Text, Str?)> = [
+    ("time", "23:50", none),
+    ("from", "A", none),
+    ("to", "B", none),
+  ]
+  var added = List<Extra>()
+  for (extra, place) in extras {
+    if extra.named is none and added.has(extra) { continue }
+    added.push(extra)
+    columns.insert(Int(place) % (columns.size + 1), (extra.written, extra.cell, extra.named))
+  }
+
+  var names = List<Text>(), stderr = ""
+  for at, (_, _, named) in columns {
+    if named is some(name) { names.push(name.replace("#", "{at + 1}")) }
+  }
+
+  if not names.is_empty() {
+    stderr.add("callers: ignored columns: {names.join(", ")}\n")
+    if not added.has(:seconds) and not added.has(:answered) { stderr.add(all_answered) }
+  }
+
+  text =
+    "{columns.map(column => column.0).join(",")}\n{columns.map(column => column.1).join(",")}\n"
+  with_tool(() => {
+    expect run_command("- --print log", input: text) == CommandResult { stdout: text, stderr }
+
+    // A log that's refused gets only its error.
+    expect run_command("-", input: "{text}\"\n")
+      == CommandResult { exit_code: 1, stderr: "callers: line 3: a quote isn't closed\n" }
+  })
+}
+
+test "however many columns are ignored, none is left out of the warning" with scenarios {
+  names = List.filled_by(500, at => "note {at}")
+  with_tool(() => {
+    expect run_command("- --print advice", input: "time,from,to,seconds,{names.join(",")}\n").stderr
+      == "callers: ignored columns: {names.join(", ")}\n"
+  })
+}
