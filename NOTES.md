@@ -14,8 +14,6 @@
   log that's newest first and gives only minutes, a reply in the same minute comes before the call
   that it answers. And with no dates, 06:00, 07:00, 22:00 begins at 22:00, after its longest lull.
   The alternative is to follow the rows whenever they run steadily up or down.
-- **Should an ignored column get a warning?** It gets none. So a log headed `Duration (s)` has no
-  seconds, and every call in it counts as answered.
 - **Are names that only look alike one person?** Taken as no. O'Neill and O’Neill are two people, and
   so are Bob and Bob with a zero-width space.
 
@@ -40,7 +38,11 @@
   order of calls, but times and midnight go by the clock as it's written.
 - A quote that's left open is reported on the line where it opens, in any column or in the headings.
 - Semicolons, tabs or bars may separate the cells. It goes by what's between the headings.
-- Other columns are ignored. A log is refused if it has one of README.md's columns twice.
+- A log is refused if it has one of README.md's columns twice.
+- Ignored columns are named from left to right, without the spaces around them. A blank heading is
+  named by its position, as in `column 5`, and a control character is shown as �.
+- Warnings come once the log is accepted, even if the output then can't be saved. A refused log gets
+  only its error.
 - With neither a seconds nor an answered column, every call was answered, and has the smallest leaf.
 - Names that differ only in case or spacing are one person, who's printed as first spelled.
 - Each name is held to a width that's estimated for Times, so one in another script may look

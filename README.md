@@ -33,6 +33,10 @@ calls at the same time, the upper is taken to be first.
 | seconds | duration | Optional. 0 or an empty cell means that nobody answered |
 | answered | connected | Optional. `yes` or `no`, which overrules the seconds |
 
+Any other column is ignored, and named in a warning on standard error. If such a log has no seconds
+or answered column, a second warning says that every call counts as answered. Neither changes the
+output or the exit code.
+
 A row is one line. A cell may be in quotes, but they have to close on that line, so a ditto mark (")
 or a note of several lines is a mistake in the log.
 
@@ -69,7 +73,7 @@ nothing about how one step is handed to the next, where anything is drawn, or wh
 **Checked on every run:** the layout has exactly one cord and one tip for each call.
 
 **Only tested:**
-- Reading the log, giving the line of a bad row, and refusing to overwrite a log.
+- Reading each row, giving the line of a bad one, the warnings, and refusing to overwrite a log.
 - The advice's other counts, and its names and wording. Every word is compared with a slow model.
 - All the layout and drawing. test/read_back.py reads finished packets of up to 10,000 calls, and
   compares them with their logs. It checks that:

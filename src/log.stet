@@ -1,5 +1,6 @@
 // A night's calls, and how they're read from CSV.
 import csv
+import printf
 import time
 import unicode
 import ./clock { Stamp }
@@ -11,7 +12,8 @@ pub type Person = Size
 pub data Call { at: Stamp, caller: Person, callee: Person, is_answered: Bool, seconds: Size? }
 
 // The calls are in the order in which they were plugged. Elsewhere a call is known by its position.
-pub data Log { names: List<Text>, calls: List<Call> }
+// Each warning is one line, and is safe to show on a terminal.
+pub data Log { names: List<Text>, calls: List<Call>, warnings: List<Text> }
 
 pub data BadLog { line: Int, problem: Text }
 
@@ -143,13 +145,31 @@ fn read_headings(headings: [Text], line: Int) -> List<Column?> {
   columns
 }
 
+fn heading_warnings(headings: [Text], columns: [Column?]) -> List<Text> {
+  var ignored = List<Text>()
+  for at, heading in headings {
+    if columns[at] is not none { continue }
+    name = printf.replace_control_chars(unicode.trim(heading))
+    ignored.push(if name.is_empty() { "column {at + 1}" } else { name })
+  }
+
+  if ignored.is_empty() { return [] }
+  var warnings: List<Text> = ["ignored columns: {ignored.join(", ")}"]
+  if not columns.has(:seconds) and not columns.has(:answered) {
+    warnings.push("no seconds or answered column, so every call counts as answered")
+  }
+
+  warnings
+}
+
 fn read_rows(text: Str) -> Log {
   // If no separator gives the headings, the guess only serves to say what's wrong with them.
   separator = find_separator(text) else csv.guess_separator(text)
   lines = text.lines()
   top = lines.find_where(line => not line.is_empty())
     else fail BadLog { line: 1, problem: no_headings }
-  columns = read_headings(split_cells(lines[top], top + 1, separator), top + 1)
+  headings = split_cells(lines[top], top + 1, separator)
+  columns = read_headings(headings, top + 1)
   var directory = Directory {}, calls = List<Call>()
   for at in top + 1..lines.size {
     if lines[at].is_empty() { continue }
@@ -167,7 +187,7 @@ fn read_rows(text: Str) -> Log {
     calls.push(call)
   }
 
-  Log { names: directory.names, calls }
+  Log { names: directory.names, calls, warnings: heading_warnings(headings, columns) }
 }
 
 pub fn decode(bytes: [u8]) -> Str {

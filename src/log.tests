@@ -85,7 +85,8 @@ test "other columns change nothing, wherever they are" (extras: List<(Extra, u8)
     cells.insert(at, "0")
   }
 
-  expect read("{headings.join(",")}\n{cells.join(",")}\n") == plain
+  log = read("{headings.join(",")}\n{cells.join(",")}\n")
+  expect log.names == plain.names and log.calls == plain.calls
 }
 
 test "a column that's read may not be there twice, by either of its names" {

@@ -49,6 +49,9 @@ fn town_name(options: Options) -> Text? {
 
 fn make(options: Options, text: Str) -> Text {
   night = log.read(text) catch e { fail Failure.bad_log(e) }
+
+  // `Log.line` would cut a long list of columns short.
+  for warning in night.warnings { io.print_error("callers: {warning}") }
   match options.print {
     :packet => packet.svg(night, town_name(options))
     :advice => advice.as_text(advice.advise(night, botany.sow(night.calls)))
