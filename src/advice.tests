@@ -41,6 +41,41 @@ test "a fraction of a second can decide which call came first, and which saw mid
   expect not advice_for(night("00:00:00.9,A,B,1\n")).contains("at the stroke")
 }
 
+test "a newest-first log keeps its chains" {
+  calls = log.read("time,caller,callee\n23:51,Cy,Di\n23:50,Bob,Cy\n23:50,Ann,Bob\n")
+  expect advice_for(calls).lines() == [
+    "Germinates at 11:50 p.m. Sown when Ann rang Bob.",
+    "Spreads by Bob. Bob made 1 of the 2 calls that passed a greeting on.",
+    "Grows to 3 calls. The longest chain runs from Ann to Di.",
+    "Shy to flower. No call was answered between midnight and noon.",
+    "Do not plant near Di. Di answered 1 call from which nothing grew.",
+  ]
+}
+
+test "so it does over midnight, with each name as the file first spells it" {
+  calls = night("00:01,Di,Ed,20\n00:01,Cy,Di,15\n23:59,BOB,Cy,10\n23:59,Ann,Bob,30\n")
+  expect advice_for(calls).lines() == [
+    "Germinates at 11:59 p.m. Sown when Ann rang BOB.",
+    "Spreads by BOB. BOB made 1 of the 3 calls that passed a greeting on.",
+    "Grows to 4 calls. The longest chain runs from Ann to Ed.",
+    "Flowers from midnight. 2 calls opened.",
+    "Foliage is compact. Ann kept BOB for 30 seconds.",
+    "Do not plant near Ed. Ed answered 1 call from which nothing grew.",
+  ]
+}
+
+test "one row that's later than the row above it keeps the upper of two calls first" {
+  calls = night("23:51,Cy,Di,10\n23:50,Bob,Cy,10\n23:50,Ann,Bob,20\n23:52,Di,Ed,10\n")
+  expect advice_for(calls).lines() == [
+    "Germinates at 11:50 p.m. Sown when Bob rang Cy.",
+    "Spreads by Cy. Cy made 1 of the 2 calls that passed a greeting on.",
+    "Grows to 3 calls. The longest chain runs from Bob to Ed.",
+    "Shy to flower. No call was answered between midnight and noon.",
+    "Foliage is compact. Ann kept Bob for 20 seconds.",
+    "Do not plant near Bob. Bob answered 1 call from which nothing grew.",
+  ]
+}
+
 test "large figures have commas" {
   expect advice_for(night("23:00,A,B,0\n".repeat(1000))).contains("1,000 of 1,000 calls went")
 }
