@@ -107,7 +107,10 @@ test "a kind of person is known by a name's first word" {
 data Model { rows: List<Row>, ids: List<Int>, sources: List<Int?> }
 
 fn Model.new(given: [Row]) -> Model {
-  rows = written_out(given).sorted_by(row => row.minute)
+  minutes = given.map(row => row.minute)
+  is_newest_first = minutes.reversed().is_sorted() and not minutes.is_sorted()
+  written = written_out(given)
+  rows = (if is_newest_first { written.reversed() } else { written }).sorted_by(row => row.minute)
   ids = List.filled_by(rows.size, id => id)
   sources = ids.map(id => {
     rows[..id].find_last_where(row => row.seconds() > 0 and row.callee == rows[id].caller)
@@ -273,4 +276,13 @@ test "so it is on busier nights, with long chains and close counts" {
     },
     repeats: if rng.chance(0.1) { 1 + rng.below(8) } else { none },
   }))
+}
+
+test "a newest-first log has the advice that it would have upside down" (given: List<Row>) {
+  // Rounding the times makes many ties.
+  step = each(1, 20, 60)
+  rows =
+    given.map(row => Row { ..row, minute: row.minute / step * step }).sorted_by(row => row.minute)
+  if rows.first()?.minute == rows.last()?.minute { return }
+  expect advice_for(night_of(rows.reversed())) == advice_for(night_of(rows))
 }

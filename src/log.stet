@@ -201,14 +201,28 @@ pub fn decode(bytes: [u8]) -> Str {
   bytes.utf8() else panic("it was just checked")
 }
 
-// Calls at the same time keep the order of their rows.
+// No row is later than the row above it, and at least one is earlier.
+spec fn runs_backward(rows: [Call], opening: clock.DaySecond) -> Bool {
+  (every lower in 1..rows.size {
+    rows[lower].at.order(opening) <= rows[lower - 1].at.order(opening)
+  })
+    and any lower in 1..rows.size {
+      rows[lower].at.order(opening) < rows[lower - 1].at.order(opening)
+    }
+}
+
+// Of two calls at the same time the upper row is first, unless the log is newest first.
 fn put_in_order(edit calls: List<Call>, opening: clock.DaySecond) {
   claim is_permutation(calls, old calls)
   claim every at in 1..calls.size {
     calls[at - 1].at.order(opening) <= calls[at].at.order(opening)
   }
 
-  claim keeps_ties(calls, old calls, (a, b) => a.at.order(opening) < b.at.order(opening))
+  claim if runs_backward(old calls, opening) {
+    identical(calls, (old calls).reversed())
+  } else {
+    keeps_ties(calls, old calls, (a, b) => a.at.order(opening) < b.at.order(opening))
+  }
 
   calls.sort_by_int(call => call.at.order(opening))
 }

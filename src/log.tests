@@ -3,8 +3,10 @@ fn callers(text: Str) -> Text {
   log.calls.map(call => log.names[call.caller]).join(" ")
 }
 
-test "calls are put in order across midnight, and ties keep their rows' order" {
-  expect callers("time,caller,callee\n00:05,C,A\n23:50,B,A\n23:50,A,B\n") == "B A C"
+test "calls are put in order across midnight, and ties go by their rows" {
+  expect callers("time,caller,callee\n00:05,C,A\n23:50,B,A\n23:50,A,B\n") == "A B C"
+  expect callers("time,caller,callee\n23:50,B,A\n00:05,C,A\n23:50,A,B\n") == "B A C"
+  expect callers("time,caller,callee\n23:50,B,A\n23:50,A,B\n") == "B A"
   expect callers("time,caller,callee\n2027-01-02 00:05,C,A\n2027-01-01 00:10,B,A\n") == "B C"
 }
 
@@ -20,7 +22,9 @@ test "a log with no dates keeps every row, and is read as the shortest night tha
   expect rows.sorted() == List.filled_by(hours.size, row => row)
 
   start = hours[rows.first() else return]
-  expect rows.map(row => ((hours[row] - start + 24) % 24, row)).is_sorted()
+  elapsed = hours.map(hour => (hour - start + 24) % 24)
+  is_newest_first = elapsed.reversed().is_sorted() and not elapsed.is_sorted()
+  expect rows.map(row => (elapsed[row], if is_newest_first { -row } else { row })).is_sorted()
   spans = hours.map(first => hours.map(hour => (hour - first + 24) % 24).max() else 0)
   expect spans[rows[0]] == spans.min()
 }
@@ -28,6 +32,16 @@ test "a log with no dates keeps every row, and is read as the shortest night tha
 test "a zone decides the order, but not the time that's printed" {
   log = read("time,from,to\n2026-12-31T23:30-05:00,A,B\n2027-01-01T00:10+01:00,B,A\n")
   expect log.calls.map(call => call.at.spoken()) == ["12:10 a.m.", "11:30 p.m."]
+}
+
+test "zones and fractions count toward whether a log is newest first" {
+  (earlier, also_earlier, later) = each(
+    ("2027-01-01T00:10+01:00", "2026-12-31T23:10Z", "2026-12-31T23:30-05:00"),
+    ("23:50:10.1", "23:50:10.100", "23:50:10.9"),
+  )
+
+  expect callers("time,from,to\n{later},C,A\n{earlier},B,A\n{also_earlier},A,B\n") == "A B C"
+  expect callers("time,from,to\n{earlier},B,A\n{also_earlier},A,B\n{later},C,A\n") == "B A C"
 }
 
 test "the date may have a column of its own" {
@@ -227,6 +241,11 @@ test "each line is its own call, or the first with an odd quote is refused" (
 expect read("\n\ntime,caller\n") fails BadLog { line: 3, .. }
 
 expect read("time,from,to\n2026-12-31 23:50,A,B\n2026-12-31 23:51Z,A,B\n") fails BadLog {
+  line: 3,
+  ..,
+}
+
+expect read("time,from,to\n23:52,A,B\n23:51,,B\n23:50,A,B\n23:50,A,B\n") fails BadLog {
   line: 3,
   ..,
 }

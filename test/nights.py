@@ -52,7 +52,11 @@ class Call:
 
 def read_log(log):
     """Returns the calls in order of time. A log with no dates mustn't run over midnight."""
-    calls = sorted(map(Call, csv.DictReader(io.StringIO(log))), key=lambda call: call.at)
+    rows = list(map(Call, csv.DictReader(io.StringIO(log))))
+    steps = [(upper.at, lower.at) for upper, lower in zip(rows, rows[1:])]
+    if all(lower <= upper for upper, lower in steps) and any(lower < upper for upper, lower in steps):
+        rows.reverse()
+    calls = sorted(rows, key=lambda call: call.at)
     received, by_pair = {}, defaultdict(list)
     for call in calls:
         call.source = received.get(call.caller)
@@ -94,3 +98,9 @@ def random_log(seed):
             seconds = rng.choice([0, 7, 60, 600, 9000, 90_000])
         log += f"{at},{caller},{callee},{seconds}\n"
     return log
+
+
+def newest_first(log):
+    """The same rows as a phone would list them. Each has to begin with its date."""
+    headings, *rows = log.splitlines(keepends=True)
+    return headings + "".join(sorted(rows, reverse=True))

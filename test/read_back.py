@@ -7,7 +7,7 @@ import subprocess
 import xml.etree.ElementTree as tree
 from collections import defaultdict
 
-from nights import log_of, random_log, read_log
+from nights import log_of, newest_first, random_log, read_log
 
 SVG = "{http://www.w3.org/2000/svg}"
 CELL = 200
@@ -331,6 +331,9 @@ def check(log, is_large=False):
 
 for seed in range(30):
     check(random_log(seed))
+
+for seed in range(5):
+    check(newest_first(random_log(seed)))
 
 for seed, calls in [(1, 0), (1, 1), (2, 9), (1, 72), (3, 72), (4, 400)]:
     check(run("--seed", str(seed), "--calls", str(calls), "--print", "log"))
