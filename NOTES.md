@@ -10,10 +10,6 @@
   if most went unanswered or none had a call to sprout from.
 - **Which midnight, in a log of several days?** Every one. Flowers open at midnight and close at
   noon.
-- **Should the rows' order count for more?** It only settles ties, with the upper row first. So in a
-  log that's newest first and gives only minutes, a reply in the same minute comes before the call
-  that it answers. And with no dates, 06:00, 07:00, 22:00 begins at 22:00, after its longest lull.
-  The alternative is to follow the rows whenever they run steadily up or down.
 - **Are names that only look alike one person?** Taken as no. O'Neill and O’Neill are two people, and
   so are Bob and Bob with a zero-width space.
 
@@ -29,10 +25,13 @@
 7. A row that can't be read is reported by its line, and never skipped or guessed at.
 8. Every line after the headings, unless blank, is exactly one cord, or else the log is refused by
    line.
+9. A newest-first log has the same chains and the same figures as its rows would have if turned
+   upside down.
 
 ## Other rules that a user would notice
-- A call is received when it starts. Times count to the millisecond, and calls that start at the
-  same time keep their rows' order.
+- A call is received when it starts. Times count to the millisecond.
+- Whether a log is newest first goes by the calls' real order, with zones, fractions and the longest
+  lull. One whose times are all equal isn't. Errors keep the file's own line numbers.
 - A log with no dates is taken to last under a day, and to begin after its longest lull.
 - Either every row has a date or none has, and the same goes for time zones. A zone decides the
   order of calls, but times and midnight go by the clock as it's written.
@@ -44,7 +43,8 @@
 - Warnings come once the log is accepted, even if the output then can't be saved. A refused log gets
   only its error.
 - With neither a seconds nor an answered column, every call was answered, and has the smallest leaf.
-- Names that differ only in case or spacing are one person, who's printed as first spelled.
+- Names that differ only in case or spacing are one person, who's printed as the file first spells
+  it, from the top.
 - Each name is held to a width that's estimated for Times, so one in another script may look
   squeezed or stretched.
 - A log with no calls makes a packet that "lies dormant".

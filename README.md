@@ -17,8 +17,9 @@ Build it with `stet release -o out/callers`. Then:
     out/callers night.csv --town "Nether Wallop" -o mine.svg
     out/callers night.csv --print advice               # just the growing advice
 
-A log is a CSV file in UTF-8, or `-` for standard input. Its rows may be in any order, but of two
-calls at the same time, the upper is taken to be first.
+A log is a CSV file in UTF-8, or `-` for standard input. Its rows may be in any order. Of two
+calls at the same time, the upper is taken to be first, unless the log is newest first: no row is
+later than the row above it, and at least one is earlier. Then the lower is first.
 
     time,caller,callee,seconds
     23:52,Aunt Mabel,Aunt Ida,340
@@ -51,8 +52,9 @@ it big. 10,000 calls take a second or two, and make about 20 MB.
 leaving out blank ones.
 
 **Proved,** for any list of calls:
-- Putting calls in order loses none, goes by their time to the millisecond, and keeps ties in their
-  rows' order. The second that's picked to begin a night with no dates ends its longest lull.
+- Putting calls in order loses none, and goes by their time to the millisecond. Calls that are
+  newest first are turned exactly upside down, and any others keep ties in their rows' order. The
+  second that's picked to begin a night with no dates ends its longest lull.
 - The call that's found for another to sprout from is the last one that its caller answered, and
   none is found only if there was none.
 - One person's calls to one number make a spear of asparagus exactly if there are six or more, and

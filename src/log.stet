@@ -224,7 +224,9 @@ fn put_in_order(edit calls: List<Call>, opening: clock.DaySecond) {
     keeps_ties(calls, old calls, (a, b) => a.at.order(opening) < b.at.order(opening))
   }
 
-  calls.sort_by_int(call => call.at.order(opening))
+  times = calls.map(call => call.at.order(opening))
+  is_newest_first = times.reversed().is_sorted() and not times.is_sorted()
+  if is_newest_first { calls.reverse() } else { calls.sort_by_int(call => call.at.order(opening)) }
 }
 
 pub fn read(text: Str) -> Log {
