@@ -76,6 +76,38 @@ test "one row that's later than the row above it keeps the upper of two calls fi
   ]
 }
 
+test "six good chats aren't asparagus" {
+  calls = night(List.filled_by(6, n => "23:5{n},Ann,Bob,1{n}\n").join(""))
+  expect advice_for(calls).lines() == [
+    "Germinates at 11:50 p.m. Sown when Ann rang Bob.",
+    "Does not spread. No greeting was passed on.",
+    "Grows to 1 call. The longest chain runs from Ann to Bob.",
+    "Shy to flower. No call was answered between midnight and noon.",
+    "Foliage is compact. Ann kept Bob for 15 seconds.",
+    "Do not plant near Bob. Bob answered 6 calls from which nothing grew.",
+  ]
+}
+
+test "four unanswered calls in eight aren't asparagus, but four in six are" {
+  half = [0, 11, 0, 13, 0, 15, 0, 17]
+  most = [0, 0, 5, 0, 0, 5]
+  calls = night(
+    List.filled_by(8, n => "23:4{n},Ann,Bob,{half[n]}\n").join("")
+      + List.filled_by(6, n => "23:5{n},Cy,Di,{most[n]}\n").join("")
+  )
+
+  expect advice_for(calls).lines() == [
+    "Germinates at 11:40 p.m. Sown when Ann rang Bob.",
+    "Does not spread. No greeting was passed on.",
+    "Grows to 1 call. The longest chain runs from Ann to Bob.",
+    "Shy to flower. No call was answered between midnight and noon.",
+    "Foliage is compact. Ann kept Bob for 17 seconds.",
+    "Some buds will not open. 8 of 14 calls went unanswered.",
+    "Asparagus cannot be forced. Cy tried Di 6 times, and got through twice.",
+    "Do not plant near Bob. Bob answered 4 calls from which nothing grew.",
+  ]
+}
+
 test "large figures have commas" {
   expect advice_for(night("23:00,A,B,0\n".repeat(1000))).contains("1,000 of 1,000 calls went")
 }
