@@ -204,6 +204,11 @@ pub fn sow(calls: [Call]) -> Garden {
   claim result.spears.all_distinct(tries => tries)
   claim every tries in result.spears { 6 <= tries.size <= result.spears[0].size }
 
+  // Nobody stands apart unless most of their tries went unanswered.
+  claim every tries in result.spears {
+    2 * tries.count(id => is_answered_at(calls, id)) < tries.size
+  }
+
   // No call is lost, and none is hung on a call that its caller never heard.
   claim every id in 0..calls.size {
     result.seedlings.has(id)
