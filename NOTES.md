@@ -6,8 +6,6 @@
 - **What if the man who keeps trying had been rung earlier?** The spec has his calls both sprout
   from that one and stand apart. Standing apart wins. If a try gets through, it flowers on the
   spear, and later calls sprout from it as usual.
-- **How many tries make an asparagus?** Taken as six or more calls from one person to one number,
-  if most went unanswered or none had a call to sprout from.
 - **Which midnight, in a log of several days?** Every one. Flowers open at midnight and close at
   noon.
 - **Are names that only look alike one person?** Taken as no. O'Neill and O’Neill are two people, and
@@ -27,6 +25,7 @@
    line.
 9. A newest-first log has the same chains and the same figures as its rows would have if turned
    upside down.
+10. Nobody stands apart as asparagus unless most of their tries went unanswered.
 
 ## Other rules that a user would notice
 - A call is received when it starts. Times count to the millisecond.

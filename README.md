@@ -4,7 +4,7 @@ Turns a log of calls into a giant seed packet, as an SVG poster. Each call is on
 in at its caller's jack, loops through the jack that was rung, struggles out of the root ball, and
 climbs the stem of the last call that its caller received. Its flower has the name that was rung.
 Long conversations grow long leaves, midnight opens the flowers, unanswered calls stay in bud, and
-anyone who keeps trying one number stands apart as asparagus.
+anyone who keeps trying one number, mostly in vain, stands apart as asparagus.
 
 In a browser, point at a flower or a cord to pick it out from root to tip.
 
@@ -58,7 +58,7 @@ leaving out blank ones.
 - The call that's found for another to sprout from is the last one that its caller answered, and
   none is found only if there was none.
 - One person's calls to one number make a spear of asparagus exactly if there are six or more, and
-  either more than half went unanswered or none had a call to sprout from. The spear has them all.
+  more than half went unanswered. The spear has them all.
 - Every other call is listed once, under the call that it sprouts from, or as a new plant if there's
   none.
 - A call is classed as a bud exactly if it was unanswered, and as open or gilded exactly if it was

@@ -242,7 +242,7 @@ fn Model.asparagus(self) -> List<Text> {
       tries = @ids.filter(id => @rows[id].caller == caller and @rows[id].callee == callee)
       answered = tries.count(id => @rows[id].seconds() > 0)
       is_in_vain = answered < tries.size - answered
-      if tries.size < 6 or not (is_in_vain or tries.all(id => @sources[id] is none)) { continue }
+      if tries.size < 6 or not is_in_vain { continue }
       outcome = ["never got through", "got through once", "got through twice"].get(answered)
       count = tries.size.with_commas()
       end = if outcome is some(words) {

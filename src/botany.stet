@@ -93,11 +93,10 @@ pub spec fn is_answered_at(calls: [Call], id: Int) -> Bool {
   calls.get(id) is some(call) and call.is_answered
 }
 
-// Six or more tries make a spear, if most went unanswered or none had a call to sprout from.
-pub spec fn make_a_spear(calls: [Call], sources: [Size?], tries: [Int]) -> Bool {
+// Six or more tries make a spear, if most went unanswered.
+pub spec fn make_a_spear(calls: [Call], tries: [Int]) -> Bool {
   answered = tries.count(id => is_answered_at(calls, id))
-  tries.size >= 6
-    and (answered < tries.size - answered or every id in tries { sources.get(id) is some(none) })
+  tries.size >= 6 and answered < tries.size - answered
 }
 
 // All the calls that have the same caller and callee as this one.
@@ -106,30 +105,28 @@ pub spec fn tries_like(calls: [Call], id: Int) -> [Int] {
   tries_between(calls, calls.size, (call.caller, call.callee))
 }
 
-pub spec fn stands_apart(calls: [Call], sources: [Size?], id: Int) -> Bool {
-  make_a_spear(calls, sources, tries_like(calls, id))
+pub spec fn stands_apart(calls: [Call], id: Int) -> Bool {
+  make_a_spear(calls, tries_like(calls, id))
 }
 
-fn is_asparagus(calls: [Call], sources: [Size?], tries: [Size]) -> Bool {
-  claim result == make_a_spear(calls, sources, tries)
+fn is_asparagus(calls: [Call], tries: [Size]) -> Bool {
+  claim result == make_a_spear(calls, tries)
 
   unanswered = tries.count(id => not calls[id].is_answered)
   prove unanswered == tries.count(id => not is_answered_at(calls, id))
-  tries.size >= fewest_tries
-    and (unanswered * 2 > tries.size or tries.all(id => sources[id] is none))
+  tries.size >= fewest_tries and unanswered * 2 > tries.size
 }
 
 // Each spear lists all the calls from one person to one number. The longest comes first.
-fn find_spears(calls: [Call], sources: [Size?]) -> List<List<Size>> {
-  require sources.size == calls.size
+fn find_spears(calls: [Call]) -> List<List<Size>> {
   claim result.all_distinct(tries => tries)
-  claim every tries in result { make_a_spear(calls, sources, tries) }
+  claim every tries in result { make_a_spear(calls, tries) }
   claim every tries in result {
     every id in tries { id < calls.size and tries == tries_like(calls, id) }
   }
 
   claim every id in 0..calls.size {
-    if stands_apart(calls, sources, id) {
+    if stands_apart(calls, id) {
       any tries in result { tries.has(id) }
     }
   }
@@ -147,7 +144,7 @@ fn find_spears(calls: [Call], sources: [Size?]) -> List<List<Size>> {
     by_pair.get_or_insert((call.caller, call.callee), []).push(id)
   }
 
-  spears = by_pair.values().filter(tries => is_asparagus(calls, sources, tries))
+  spears = by_pair.values().filter(tries => is_asparagus(calls, tries))
   prove every pair, tries in by_pair { tries == tries_between(calls, calls.size, pair) }
   prove every pair, tries in by_pair {
     tries.size > 0
@@ -167,9 +164,7 @@ fn find_spears(calls: [Call], sources: [Size?]) -> List<List<Size>> {
 // Those of the first `count` calls that sprout from `parent`, or else from the soil, in order.
 pub spec fn sprouts(calls: [Call], sources: [Size?], count: Int, parent: Int?) -> [Int] {
   range_list(0, count).filter(
-    id => sources.get(id) is some(source)
-      and source == parent
-      and not stands_apart(calls, sources, id)
+    id => sources.get(id) is some(source) and source == parent and not stands_apart(calls, id)
   )
 }
 
@@ -194,7 +189,7 @@ pub fn sow(calls: [Call]) -> Garden {
   }
 
   claim every id in 0..calls.size {
-    stands_apart(calls, result.sources, id) == any tries in result.spears { tries.has(id) }
+    stands_apart(calls, id) == any tries in result.spears { tries.has(id) }
   }
 
   claim every tries in result.spears {
@@ -223,10 +218,10 @@ pub fn sow(calls: [Call]) -> Garden {
   }
 
   sources = find_sources(calls)
-  spears = find_spears(calls, sources)
+  spears = find_spears(calls)
   apart = Set.of(spears.flat_map(tries => tries))
   var seedlings = List<Size>(), offspring = List.filled(calls.size, List<Size>())
-  prove every id in 0..calls.size { apart.has(id) == stands_apart(calls, sources, id) }
+  prove every id in 0..calls.size { apart.has(id) == stands_apart(calls, id) }
   for id, source in sources {
     invariant seedlings == sprouts(calls, sources, id, none)
     invariant offspring.size == calls.size

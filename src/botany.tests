@@ -20,8 +20,8 @@ test "the man who tried eleven times stands apart, even if he was rung and got t
   expect garden.offspring[0].is_empty() and garden.offspring[11] == [12]
 }
 
-test "what else is asparagus" {
-  expect sow(night("23:51,A,B,9\n".repeat(6)).calls).spears.size == 1
+test "what isn't asparagus" {
+  expect sow(night("23:51,A,B,9\n".repeat(6)).calls).seedlings.size == 6
   expect sow(night("23:51,A,B,0\n".repeat(5)).calls).spears.is_empty()
   expect sow(night("23:51,A,B,9\n23:51,B,A,9\n".repeat(11)).calls).spears.is_empty()
 }
@@ -37,16 +37,15 @@ test "every call is sown exactly once, and on its source unless it's asparagus" 
   }
 }
 
-test "someone who was rung first is asparagus only if more than half went unanswered" {
+test "six tries are asparagus only if more than half went unanswered, rung first or not" {
   (answered, unanswered) = (each(0..8), each(0..8))
   tries = "23:51,A,B,9\n".repeat(answered) + "23:51,A,B,0\n".repeat(unanswered)
-  is_enough = answered + unanswered >= 6
-  expect sow(night("23:50,C,A,9\n{tries}").calls).spears.is_empty()
-    == not (is_enough and unanswered > answered)
-  expect sow(night(tries).calls).spears.is_empty() == not is_enough
+  rung_first = each("23:50,C,A,9\n", "")
+  expect sow(night(rung_first + tries).calls).spears.is_empty()
+    == not (answered + unanswered >= 6 and unanswered > answered)
 }
 
-test "one try with a call to sprout from is enough to keep answered calls on the plant" {
+test "answered calls are ordinary, even if only some have a call to sprout from" {
   expect sow(night("23:50,A,B,9\n".repeat(6) + "23:51,C,A,9\n23:52,A,B,9\n").calls).spears
     .is_empty()
 }

@@ -67,7 +67,7 @@ def read_log(log):
     for tries in by_pair.values():
         answered = sum(call.seconds > 0 for call in tries)
         is_in_vain = len(tries) - answered > answered
-        if len(tries) >= 6 and (is_in_vain or not any(call.source for call in tries)):
+        if len(tries) >= 6 and is_in_vain:
             for call in tries:
                 call.spear = tries
 

@@ -341,6 +341,7 @@ for seed, calls in [(1, 0), (1, 1), (2, 9), (1, 72), (3, 72), (4, 400)]:
 check(log_of(30, lambda n: f"{'<Zoë & Co> ' * (n % 9)}A,花子 {n % 4},{n % 3 * 9000}"))
 check(log_of(3, lambda n: f"{'Wolverhampton' * 9}{n},{'Wolverhampton' * 9}{n + 1},9"))
 check(log_of(40, lambda n: f"Finch,Lark,{n % 8 // 7}" if n % 2 else f"Lark,No. {n},60"))
+check(log_of(12, lambda n: f"Ann,Bob,{n % 2 * 60}"))
 check(run("--calls", "10000", "--print", "log"), is_large=True)
 check(log_of(2000, lambda n: f"No. {n},No. {n + 1},9"), is_large=True)
 check(log_of(2000, lambda n: f"Hub,No. {n},9" if n else "Ann,Hub,9"), is_large=True)
