@@ -1,16 +1,5 @@
 # Notes
 
-## Open questions about the spec
-- **Is a call that nobody answered "received"?** Taken as no. It stays in bud, and nothing sprouts
-  from it.
-- **What if the man who keeps trying had been rung earlier?** The spec has his calls both sprout
-  from that one and stand apart. Standing apart wins. If a try gets through, it flowers on the
-  spear, and later calls sprout from it as usual.
-- **Which midnight, in a log of several days?** Every one. Flowers open at midnight and close at
-  noon.
-- **Are names that only look alike one person?** Taken as no. O'Neill and O’Neill are two people, and
-  so are Bob and Bob with a zero-width space.
-
 ## Rules that must always hold
 1. Every call is exactly one cord, and I can follow it from its caller's jack, by way of the jack
    that was rung, to its own tip.
@@ -28,7 +17,11 @@
 10. Nobody stands apart as asparagus unless most of their tries went unanswered.
 
 ## Other rules that a user would notice
-- A call is received when it starts. Times count to the millisecond.
+- A call is received when it starts, and only if it's answered. Nothing sprouts from a bud.
+- Standing apart wins over sprouting, so a spear's tries stand apart even if their caller had been
+  rung. A try that gets through flowers on the spear, and later calls sprout from it as usual.
+- Every midnight opens the flowers, in a log of several days too, and they close at noon.
+- Times count to the millisecond.
 - Whether a log is newest first goes by the calls' real order, with zones, fractions and the longest
   lull. One whose times are all equal isn't. Errors keep the file's own line numbers.
 - A log with no dates is taken to last under a day, and to begin after its longest lull.
@@ -43,7 +36,8 @@
   only its error.
 - With neither a seconds nor an answered column, every call was answered, and has the smallest leaf.
 - Names that differ only in case or spacing are one person, who's printed as the file first spells
-  it, from the top.
+  it, from the top. Names that only look alike are two people, such as Bob and Bob with a zero-width
+  space.
 - Each name is held to a width that's estimated for Times, so one in another script may look
   squeezed or stretched.
 - A log with no calls makes a packet that "lies dormant".

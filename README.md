@@ -45,7 +45,12 @@ It exits with 1 for a mistake in the log, 2 for a wrong option or a file that ca
 the output can't be written.
 
 Names are always set at the same size, and a crowded night makes a larger packet, so zoom in or print
-it big. 10,000 calls take a second or two, and make about 20 MB.
+it big. 10,000 calls take a few seconds, and make about 20 MB.
+
+## Limits
+- A log with no dates is taken to last under a day, and to begin after its longest lull. So 06:00,
+  07:00, 22:00 begins at 22:00. Give dates if that's wrong.
+- Names that only look alike are two people, such as O'Neill and O’Neill.
 
 ## What's proved, and what's only tested
 **Proved,** for any log that's accepted: it has as many calls as it has lines after the headings,
@@ -69,8 +74,9 @@ leaving out blank ones.
   person's count of greetings passed on, and of calls from which nothing grew, is exact. Whoever is
   picked from such a list is named most often in it.
 
-Those proofs begin with calls that have been read, and stop at those lists and figures. They say
-nothing about how one step is handed to the next, where anything is drawn, or what's printed.
+The proofs in that list begin with calls that have been read, and stop at those lists and figures.
+They say nothing about how one step is handed to the next, where anything is drawn, or what's
+printed.
 
 **Checked on every run:** the layout has exactly one cord and one tip for each call.
 
