@@ -1,5 +1,9 @@
 # Notes
 
+## Open questions
+- Should an invented log be allowed to replace an export or an address book? They're protected just
+  as logs are, so `callers --print log -o ann.csv`, with `--phone` forgotten, overwrites Ann's export.
+
 ## Rules that must always hold
 1. Every call is exactly one cord, and I can follow it from its caller's jack, by way of the jack
    that was rung, to its own tip.
@@ -15,6 +19,9 @@
 9. A newest-first log has the same chains and the same figures as its rows would have if turned
    upside down.
 10. Nobody stands apart as asparagus unless most of their tries went unanswered.
+11. Every row of every export is exactly one of these: a cord, the dropped half of one pair, or a
+    call on another night. So the counts always add up.
+12. The log that's printed from phones, given back as LOG, makes the very same packet and advice.
 
 ## Other rules that a user would notice
 - A call is received when it starts, and only if it's answered. Nothing sprouts from a bud.
@@ -51,5 +58,26 @@
 - The advice counts chains in the log, so one may run through a try that's drawn as asparagus. It
   describes only the spear with the most tries.
 - The same log, or the same seed and number of calls, always makes the same packet.
-- `--out` refuses to overwrite any file that begins with a log's headings, unless it's saving an
-  invented log.
+- In a length such as `3:20` or `1:03:20`, the first part may be any size, as in `75:00`. Each part
+  after it has two digits, and is under 60.
+- `--out` refuses to overwrite any file that begins with the headings of a log, an export or an
+  address book, unless it's saving an invented log. A log made from phones isn't invented.
+
+### Phones
+- Exports and address books are read by a log's rules, and `when` and `duration` serve as headings
+  in an export. A log's other columns, such as `answered`, are ignored there, with the warning.
+- A missed or rejected row's length doesn't count, but it still has to be a length, or empty.
+- Whether an export is newest first goes by all its rows, including those of other nights.
+- Of two rows that tie for a pair, the earlier is the one with the earlier time, and then the one
+  that's first in its phone's own order. The 60 seconds go by real time, with zones and fractions.
+- A call to oneself pairs like any other, if the phone has both an outgoing and an incoming row.
+- A number's digits are 0 to 9. A cell with only direction marks is a mistake, and isn't Withheld.
+- Each row of an address book needs a number and a name. A name there that's itself a number is
+  compared by its digits, and isn't looked up again.
+- A person's first spelling may come from a row that was dropped, or from another night.
+- The printed log has each fraction and zone just as the kept row wrote it.
+- A packet from phones has no variety name unless `--town` gives one.
+- Only the first fault is reported. The order is: the options, files that can't be read, the address
+  book, two phones for one person, and then each export from the top.
+- The address book's warnings come before the exports'. They and the counts come only once every
+  file is accepted, even if the output then can't be saved.
