@@ -31,7 +31,7 @@ later than the row above it, and at least one is earlier. Then the lower is firs
 | time | when | `23:52`, `23:52:10.5`, `2026-12-31 23:52` or `2026-12-31T23:52:10-05:00` |
 | date | | Optional. `2026-12-31`, for a time that has no date of its own |
 | caller, callee | from, to | Names |
-| seconds | duration | Optional. 0 or an empty cell means that nobody answered |
+| seconds | duration | Optional. `200`, `3:20` or `1:03:20`. 0 or an empty cell means that nobody answered |
 | answered | connected | Optional. `yes` or `no`, which overrules the seconds |
 
 Any other column is ignored, and named in a warning on standard error. If such a log has no seconds

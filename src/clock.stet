@@ -38,6 +38,20 @@ fn parse_offset(text: Str) -> time.Offset? {
   offset
 }
 
+// Reads 3:20 or 1:03:20 as seconds. The first part may be any size, as in 75:00.
+pub fn parse_length(text: Str) -> Size? {
+  parts = text.split(':').list()
+  if parts.size is not 2..=3 { return none }
+  var seconds: Size = try Size.of(try parts[0].parse_digits(10))
+  for part in parts[1..] {
+    sixtieths = try part.parse_digits(10)
+    if part.size != 2 or sixtieths >= 60 { return none }
+    seconds = try Size.of(seconds * 60 + Int(sixtieths))
+  }
+
+  seconds
+}
+
 // Only stamps of the same form can be put in order.
 pub fn Stamp.has_form_of(self, other: Stamp) -> Bool {
   (@date is none) == (other.date is none) and (@offset is none) == (other.offset is none)

@@ -30,6 +30,33 @@ expect stamp("2027-01-01T01:00+02:00").order(0) < stamp("2026-12-31T23:30Z").ord
 expect opening_time([600, 85_000, 86_000]) == 85_000
 expect opening_time([17 * 3600, 9 * 3600, 13 * 3600]) == 9 * 3600
 
+test "a length may be written in minutes or in hours" (seconds: u32) {
+  (minutes, rest) = (seconds / 60, (seconds % 60).zero_pad(2))
+  expect parse_length("{minutes}:{rest}") == Int(seconds)
+  expect parse_length("{minutes / 60}:{(minutes % 60).zero_pad(2)}:{rest}") == Int(seconds)
+}
+
+test "what isn't a length is refused" {
+  text = each(
+    ":20",
+    "3:",
+    "3:2",
+    "3:020",
+    "3:60",
+    "1:3:20",
+    "1:60:00",
+    "1:00:00:00",
+    "-3:20",
+    "3:+2",
+    "3: 2",
+    "3:20.5",
+    "72057594037927936:00",
+    "99999999999999999999:00",
+  )
+
+  expect parse_length(text) is none
+}
+
 expect spoken_length(0) == "0 seconds"
 expect spoken_length(120) == "2 minutes"
 expect spoken_length(3601) == "1 hour 1 second"

@@ -99,6 +99,11 @@ fn read_name(row: Row, column: Column) -> Text {
 fn read_seconds(row: Row) -> Size? {
   text = try cell(row, :seconds)
   if text.is_empty() { return none }
+  if text.has(':') {
+    return clock.parse_length(text)
+      else fail bad_cell(row, :seconds, "a length such as 3:20 or 1:03:20")
+  }
+
   number = text.to_int() else fail bad_cell(row, :seconds, "a whole number")
   seconds = Size.of(number) else fail bad_cell(row, :seconds, "a length that a call could have")
   seconds

@@ -154,6 +154,11 @@ test "whether a call was answered" {
     == [(false, none), (true, 0)]
 }
 
+test "a length may be written as on a phone" {
+  expect outcomes("time,from,to,seconds\n23:50,A,B,3:20\n23:51,A,B,1:03:20\n23:52,A,B,00:00\n")
+    == [(true, 200), (true, 3800), (false, none)]
+}
+
 test "any kind of space may be around a heading" {
   space = each(" ", "\u{a0}", "\u{3000}")
   expect outcomes("time,from,to,{space}Seconds{space}\n23:50,A,B,0\n") == [(false, none)]
@@ -168,6 +173,7 @@ test "a bad row is reported by its line" {
     "23:51,A,B\u{1b}[2J,1",
     "23:51,A,B,-1",
     "23:51,A,B,1.5",
+    "23:51,A,B,3:75",
     "23:51,A,B",
     "23:51,A,B,1,1",
     "23:51,\"A,B,1",
