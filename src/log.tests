@@ -203,7 +203,7 @@ test "the line is right wherever the bad row is, even if it isn't UTF-8" (
     (before.map(filler => filler.text).join(""), after.map(filler => filler.text).join(""))
   bytes = concat(["time,caller,callee\n", head, bad_row, tail])
   var line = 0
-  _ = read(decode(bytes)) catch BadLog(e) { line = e.line }
+  _ = read(sheet.decode(bytes)) catch BadLog(e) { line = e.line }
   expect line == 2 + before.size
 }
 

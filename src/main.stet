@@ -6,6 +6,7 @@ import ./advice
 import ./botany
 import ./log
 import ./packet
+import ./sheet
 import ./town
 
 const default_seed = 1
@@ -30,7 +31,7 @@ Options is cli.Cli {
 
 type Product = packet | advice | log
 
-type Failure = bad_log(log.BadLog) | read_failed(Text) | out_is_log | write_failed(Text)
+type Failure = bad_log(sheet.BadLog) | read_failed(Text) | out_is_log | write_failed(Text)
 
 fn log_text(options: Options) -> Text {
   file = options.log
@@ -39,7 +40,7 @@ fn log_text(options: Options) -> Text {
     fail Failure.read_failed("{e}")
   }
 
-  log.decode(bytes) catch e { fail Failure.bad_log(e) }
+  sheet.decode(bytes) catch e { fail Failure.bad_log(e) }
 }
 
 fn town_name(options: Options) -> Text? {
@@ -61,7 +62,7 @@ fn make(options: Options, text: Str) -> Text {
 
 // This goes by what the file holds, since a pipe doesn't show which file it came from.
 fn holds_a_log(path: Path) -> Bool {
-  io.stat(path)?.kind == :file and log.has_headings(io.read(path).utf8_lossy())
+  io.stat(path)?.kind == :file and sheet.Kind.log.has_headings(io.read(path).utf8_lossy())
 }
 
 fn save(options: Options, output: Str) {
