@@ -14,21 +14,28 @@ pub data Call { at: Stamp, caller: Person, callee: Person, is_answered: Bool, se
 pub data Log { names: List<Text>, calls: List<Call>, warnings: List<Text> }
 
 // The people met so far. The first spelling of a name is the one that's printed.
-type Directory { names: List<Text> = [], people: Map<Text, Person> = Map() }
+pub data Directory { names: List<Text> = [], people: Map<Text, Person> = Map() }
 
-fn Directory.look_up(edit self, name: Str) -> Person {
-  person = @people.get_or_insert(unicode.name_key(name), @names.size)
+pub fn Directory.look_up(edit self, key: Str, name: Str) -> Person {
+  person = @people.get_or_insert(key, @names.size)
   if person == @names.size { @names.push(name) }
   person
 }
 
-fn read_name(row: Row, column: Column) -> Text {
-  name = unicode.words(row.required_cell(column)).join(" ")
+// Tidies a name's spaces. Returns none if it can't be printed.
+pub fn parse_name(written: Str) -> Text? {
+  name = unicode.words(written).join(" ")
   if unicode.display_width(name) == 0 or name.char_list().any(c => c.is_unsafe_to_print()) {
-    fail row.bad_cell(column, "a name that can be printed")
+    return none
   }
 
   name
+}
+
+fn read_person(row: Row, column: Column, edit directory: Directory) -> Person {
+  name = parse_name(row.required_cell(column))
+    else fail row.bad_cell(column, "a name that can be printed")
+  directory.look_up(unicode.name_key(name), name)
 }
 
 fn read_is_answered(row: Row, seconds: Size?) -> Bool {
@@ -42,8 +49,8 @@ fn read_is_answered(row: Row, seconds: Size?) -> Bool {
 
 fn read_call(row: Row, edit directory: Directory) -> Call {
   at = row.read_time()
-  caller = directory.look_up(read_name(row, :caller))
-  callee = directory.look_up(read_name(row, :callee))
+  caller = read_person(row, :caller, edit directory)
+  callee = read_person(row, :callee, edit directory)
   seconds = row.read_seconds()
   is_answered = read_is_answered(row, seconds)
   Call { at, caller, callee, is_answered, seconds: if is_answered { seconds } else { none } }
