@@ -38,6 +38,13 @@ fn parse_offset(text: Str) -> time.Offset? {
   offset
 }
 
+// Returns what follows the whole seconds or minutes of a time that `Stamp.parse` accepts.
+pub fn fraction_and_zone(text: Str) -> Str {
+  (_, after_hour) = text.cut(':')
+  rest = after_hour else panic("a time has minutes")
+  rest[rest.bytes.find_where(byte => byte is '.' | 'Z' | '+' | '-') else rest.size..]
+}
+
 // Reads 3:20 or 1:03:20 as seconds. The first part may be any size, as in 75:00.
 pub fn parse_length(text: Str) -> Size? {
   parts = text.split(':').list()
@@ -119,6 +126,11 @@ pub fn opening_time(seconds: [DaySecond]) -> DaySecond {
   }
 
   opening
+}
+
+// As in 23:52:10.
+pub fn Stamp.clock_time(self) -> Text {
+  [@second / 3600, @second / 60 % 60, @second % 60].map(part => part.zero_pad(2)).join(":")
 }
 
 // As in 11:52.

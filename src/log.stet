@@ -81,6 +81,10 @@ spec fn runs_backward(rows: [Call], opening: clock.DaySecond) -> Bool {
     }
 }
 
+pub fn is_newest_first(times: [Int]) -> Bool {
+  times.reversed().is_sorted() and not times.is_sorted()
+}
+
 // Of two calls at the same time the upper row is first, unless the log is newest first.
 fn put_in_order(edit calls: List<Call>, opening: clock.DaySecond) {
   claim is_permutation(calls, old calls)
@@ -95,8 +99,11 @@ fn put_in_order(edit calls: List<Call>, opening: clock.DaySecond) {
   }
 
   times = calls.map(call => call.at.order(opening))
-  is_newest_first = times.reversed().is_sorted() and not times.is_sorted()
-  if is_newest_first { calls.reverse() } else { calls.sort_by_int(call => call.at.order(opening)) }
+  if is_newest_first(times) {
+    calls.reverse()
+  } else {
+    calls.sort_by_int(call => call.at.order(opening))
+  }
 }
 
 pub fn read(text: Str) -> Log {

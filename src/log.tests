@@ -87,6 +87,7 @@ table Extra | heading: Str {
   shouted   | "NOTE "
   blank     | ""
   similar   | "time zone"
+  exported  | "direction"
 }
 
 test "other columns change nothing, wherever they are" (extras: List<(Extra, u8)>) {

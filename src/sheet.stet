@@ -14,10 +14,13 @@ pub table Column | alias: Str? {
   callee         | "to"
   seconds        | "duration"
   answered       | "connected"
+  direction      | none
+  number         | none
 }
 
-pub table Kind | needed: [Column]          | optional: [Column] {
-  log          | [:time, :caller, :callee] | [:date, :seconds, :answered]
+pub table Kind | needed: [Column]                       | optional: [Column] {
+  log          | [:time, :caller, :callee]              | [:date, :seconds, :answered]
+  export       | [:time, :direction, :number, :seconds] | [:date]
 }
 
 // Returns none for a column that's ignored.

@@ -1,0 +1,71 @@
+// One phone's export: the calls that it made and got.
+import unicode
+import ./clock { Stamp }
+import ./log { Person }
+import ./people { Label, People }
+import ./sheet { BadLog, Row, Sheet }
+
+// A call as one phone saw it. `time` is `at` as a log is to give it, and `seconds` is 0 if nobody
+// answered.
+pub data Entry {
+  at: Stamp,
+  time: Text,
+  is_outgoing: Bool,
+  caller: Person,
+  callee: Person,
+  seconds: Size,
+}
+
+// In milliseconds. Every entry has a date, so there's no opening time to count from.
+pub fn Entry.order(self) -> Int { @at.order(0) }
+
+type Direction = outgoing | incoming | missed
+
+table direction_named(word: Str) -> Direction? {
+  "out" or "outgoing"    => :outgoing
+  "in" or "incoming"     => :incoming
+  "missed" or "rejected" => :missed
+  else                   => none
+}
+
+fn read_other_party(row: Row) -> Label {
+  written = row.required_cell(:number)
+  Label.parse(if unicode.trim(written).is_empty() { "Withheld" } else { written })
+    else fail row.bad_cell(:number, "a number, or a name that can be printed")
+}
+
+fn read_entry(row: Row, owner: Person, edit everyone: People) -> Entry {
+  at = row.read_time()
+  date = at.date else fail BadLog { line: row.line, problem: "every row needs a date" }
+  direction = direction_named(row.required_cell(:direction).lower_ascii())
+    else fail row.bad_cell(:direction, "out, outgoing, in, incoming, missed or rejected")
+  other = everyone.meet(read_other_party(row))
+  seconds = row.read_seconds() else 0
+
+  is_outgoing = direction is :outgoing
+  Entry {
+    at,
+    time: "{date} {at.clock_time()}{clock.fraction_and_zone(row.required_cell(:time))}",
+    is_outgoing,
+    caller: if is_outgoing { owner } else { other },
+    callee: if is_outgoing { other } else { owner },
+    seconds: if direction is :missed { 0 } else { seconds },
+  }
+}
+
+// The rows come in the phone's own order, which is from the bottom if it lists the newest first.
+// `first` is the first time that was read from any phone.
+pub fn read(text: Str, owner: Person, edit everyone: People, edit first: Stamp?) -> Sheet<Entry> {
+  var export = sheet.read(text, :export, row => {
+    entry = read_entry(row, owner, edit everyone)
+    if first is none { first = entry.at }
+    if first is some(form) and not entry.at.has_form_of(form) {
+      fail BadLog { line: row.line, problem: "a zone has to be on every phone's rows or on none" }
+    }
+
+    entry
+  })
+
+  if log.is_newest_first(export.rows.map(entry => entry.order())) { export.rows.reverse() }
+  export
+}
