@@ -6,16 +6,21 @@ import ./advice
 import ./botany
 import ./log
 import ./packet
+import ./people { Label }
+import ./phones
 import ./sheet
 import ./town
 
 const default_seed = 1
 const default_calls = 72
 
-// Turns a log of calls into a seed packet. With no LOG, it invents a town's New Year's Eve.
+// Turns a log of calls into a seed packet. With no LOG or --phone, it invents a town's New Year's
+// Eve.
 data Options {
   // a CSV of time, caller, callee and perhaps seconds, or - for standard input
   log: cli.FileOrDash?,
+  // someone's name or number, and their phone's CSV of time, direction, number and seconds
+  phones: List<(Label, cli.File)>,
   out: cli.File?,            // save to this file, and don't print
   print: Product = :packet,  // what to make
   town: Text?,               // the name of the variety, to go under the title
@@ -23,17 +28,44 @@ data Options {
   calls: Size?,              // how many calls to invent (default 72)
 }
   where log is none or (seed is none and calls is none),
-    "--seed and --calls invent a night, so they can't go with a LOG"
+    "--seed and --calls invent a night, so they can't go with a LOG",
+    phones.is_empty() or (log is none and seed is none and calls is none),
+    "--phone can't go with a LOG, --seed or --calls"
 
 Options is cli.Cli {
-  log as "LOG", out as "-o --out", print as "--print", town as "--town NAME"
+  log as "LOG",
+  phones as "--phone WHO=FILE",
+  out as "-o --out",
+  print as "--print",
+  town as "--town NAME"
 }
 
 type Product = packet | advice | log
 
-type Failure = bad_log(sheet.BadLog) | read_failed(Text) | out_is_log | write_failed(Text)
+fn Options.is_invented(self) -> Bool { @log is none and @phones.is_empty() }
+
+type Failure =
+  | bad_log(sheet.BadLog)
+  | bad_phones(phones.Refusal)
+  | read_failed(Text)
+  | out_is_log
+  | write_failed(Text)
+
+fn load(file: cli.File) -> phones.File {
+  bytes = io.reader(file.path()).read_all() catch io.Error(e) { fail Failure.read_failed("{e}") }
+  phones.File { name: file.text(), bytes }
+}
+
+// The packet and the advice are made by reading this log, so it gives the same ones as a LOG.
+fn log_from_phones(options: Options) -> Text {
+  family = options.phones.map(((owner, file)) => phones.Phone { owner, export: load(file) })
+  merged = phones.merge(family) catch e { fail Failure.bad_phones(e) }
+  for note in merged.notes { io.print_error("callers: {note}") }
+  take merged.log
+}
 
 fn log_text(options: Options) -> Text {
+  if not options.phones.is_empty() { return log_from_phones(options) }
   file = options.log
     else return town.invent_log(options.seed else default_seed, options.calls else default_calls)
   bytes = io.reader_or_stdin(file.path()).read_all() catch io.Error(e) {
@@ -44,7 +76,7 @@ fn log_text(options: Options) -> Text {
 }
 
 fn town_name(options: Options) -> Text? {
-  if options.town is not none or options.log is not none { return options.town }
+  if options.town is not none or not options.is_invented() { return options.town }
   town.invent_town_name(options.seed else default_seed)
 }
 
@@ -66,7 +98,7 @@ fn holds_a_log(path: Path) -> Bool {
 }
 
 fn save(options: Options, output: Str) {
-  is_new_log = options.log is none and options.print is :log
+  is_new_log = options.is_invented() and options.print is :log
   if not is_new_log and options.out is some(out) and holds_a_log(out.path()) {
     fail Failure.out_is_log
   }
@@ -88,6 +120,8 @@ fn main() -> u8 {
   run(options) catch failure {
     return match failure {
       :bad_log(bad) => report_error(1, "line {bad.line}: {bad.problem}")
+      :bad_phones(:bad_file(name, bad)) => report_error(1, "{name}: line {bad.line}: {bad.problem}")
+      :bad_phones(:two_phones(name)) => report_error(2, "there's more than one --phone for {name}")
       :read_failed(message) => report_error(2, message)
       :out_is_log => report_error(2, "--out would overwrite the log")
       :write_failed(message) => report_error(3, message)

@@ -193,3 +193,83 @@ test "however many columns are ignored, none is left out of the warning" with sc
       == "callers: ignored columns: {names.join(", ")}\n"
   })
 }
+
+const export_headings = "time,direction,number,seconds\n"
+const log_headings = "time,caller,callee,seconds\n"
+const ann_calls_bob = "{export_headings}2026-12-31 23:50,out,Bob,15\n"
+
+fn with_phones(ann: Str, bob: Str, scene: fn()) {
+  with_tool(() => {
+    write_file("ann.csv", ann)
+    write_file("bob.csv", bob)
+    scene()
+  })
+}
+
+const both = "--phone Ann=ann.csv --phone Bob=bob.csv"
+
+test "phones make a log, and the same packet and advice as that log" with scenarios {
+  bob = "{export_headings}2026-12-31 23:51,out,\"CY, Jr.\",1:00\n2026-12-31 23:49,missed,ANN,5\n"
+  with_phones("{export_headings}2026-12-31 23:51,in,\"Cy,  Jr.\",7\n", bob, () => {
+    printed = run_command("{both} --print log").stdout
+    expect printed == """
+      {log_headings}2026-12-31 23:49:00,Ann,Bob,0
+      2026-12-31 23:51:00,"Cy, Jr.",Ann,7
+      2026-12-31 23:51:00,Bob,"Cy, Jr.",60
+
+      """
+
+    options = each("", "--town Wallop", "--print advice")
+    expect run_command("{both} {options}").stdout
+      == run_command("- {options}", input: printed).stdout
+  })
+}
+
+test "the first = ends whose phone it is" with scenarios {
+  with_tool(() => {
+    write_file("a=b.csv", ann_calls_bob)
+    expect run_command("--phone Ann=a=b.csv --print log").stdout
+      == "{log_headings}2026-12-31 23:50:00,Ann,Bob,15\n"
+  })
+}
+
+test "a mistake in an export names its file, and is all that's said" with scenarios {
+  (row, problem) = each(
+    (concat(["2026-12-31 23:55Z,in,Cy,5"]), "a zone has to be on every phone's rows or on none"),
+    (concat(["23:55,in,Cy,5"]), "every row needs a date"),
+    (concat(["2026-12-31 23:55,in,Zo", [0xeb], ",5"]), "the text isn't UTF-8"),
+  )
+
+  with_phones("time,direction,number,seconds,note\n2026-12-31 23:50,out,Bob,15,\n", "", () => {
+    write_file("bob.csv", concat([export_headings, row]))
+    expect run_command(both)
+      == CommandResult { exit_code: 1, stderr: "callers: bob.csv: line 2: {problem}\n" }
+  })
+}
+
+test "options that don't make sense with phones" with scenarios {
+  options = each(
+    "--phone Ann",
+    "--phone =ann.csv",
+    "--phone Ann=",
+    "--phone \u{200b}=ann.csv",
+    "--phone Ann=missing.csv",
+    "--phone Ann=ann.csv --phone ANN=bob.csv",
+    "--phone 0-1=ann.csv --phone 01=bob.csv",
+    "{both} night.csv",
+    "{both} --seed 1",
+    "{both} --calls 5",
+  )
+
+  with_phones(ann_calls_bob, export_headings, () => {
+    outcome = run_command(options)
+    expect outcome.exit_code == 2 and outcome.stdout == "" and outcome.stderr.lines().size == 1
+  })
+}
+
+test "a log that's made from phones doesn't replace another" with scenarios {
+  with_phones(ann_calls_bob, export_headings, () => {
+    expect run_command("{both} --print log -o night.csv").exit_code == 2
+    expect read_file("night.csv") == small_log
+  })
+}

@@ -13,7 +13,7 @@ test "numbers with the same digits are one person, who's printed as first spelle
 
 test "a number is printed without its direction marks" {
   mark = each("\u{61c}", "\u{200e}", "\u{200f}", "\u{202a}", "\u{202e}", "\u{2066}", "\u{2069}")
-  expect label("{mark} +44 {mark} 20-79{mark}46 {mark}").text == "+44 20-7946"
+  expect label("{mark} +44 {mark} 20-79{mark}46 {mark}").printed == "+44 20-7946"
 }
 
 test "other digits make another person, and so does anything that a number can't have" {
@@ -30,6 +30,6 @@ test "what can't be printed is neither a name nor a number" {
 
 test "a log takes any label as it's printed" (written: Text, before: Text) {
   found = Label.parse(each(written, "{before}1{written}")) else return
-  expect log.parse_name(found.text) == found.text
-  expect Label.parse(found.text) == found
+  expect log.parse_name(found.printed) == found.printed
+  expect Label.parse(found.printed) == found
 }
