@@ -21,6 +21,7 @@ data Options {
   log: cli.FileOrDash?,
   // someone's name or number, and their phone's CSV of time, direction, number and seconds
   phones: List<(Label, cli.File)>,
+  names: cli.File?,          // an address book for the phones, as a CSV of number and name
   out: cli.File?,            // save to this file, and don't print
   print: Product = :packet,  // what to make
   town: Text?,               // the name of the variety, to go under the title
@@ -30,7 +31,8 @@ data Options {
   where log is none or (seed is none and calls is none),
     "--seed and --calls invent a night, so they can't go with a LOG",
     phones.is_empty() or (log is none and seed is none and calls is none),
-    "--phone can't go with a LOG, --seed or --calls"
+    "--phone can't go with a LOG, --seed or --calls",
+    names is none or not phones.is_empty(), "--names needs a --phone"
 
 Options is cli.Cli {
   log as "LOG",
@@ -59,7 +61,8 @@ fn load(file: cli.File) -> phones.File {
 // The packet and the advice are made by reading this log, so it gives the same ones as a LOG.
 fn log_from_phones(options: Options) -> Text {
   family = options.phones.map(((owner, file)) => phones.Phone { owner, export: load(file) })
-  merged = phones.merge(family) catch e { fail Failure.bad_phones(e) }
+  book = options.names.map(load)
+  merged = phones.merge(family, book) catch e { fail Failure.bad_phones(e) }
   for note in merged.notes { io.print_error("callers: {note}") }
   take merged.log
 }

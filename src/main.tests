@@ -259,6 +259,8 @@ test "options that don't make sense with phones" with scenarios {
     "{both} night.csv",
     "{both} --seed 1",
     "{both} --calls 5",
+    "{both} --names missing.csv",
+    "--names night.csv",
   )
 
   with_phones(ann_calls_bob, export_headings, () => {
@@ -271,5 +273,40 @@ test "a log that's made from phones doesn't replace another" with scenarios {
   with_phones(ann_calls_bob, export_headings, () => {
     expect run_command("{both} --print log -o night.csv").exit_code == 2
     expect read_file("night.csv") == small_log
+  })
+}
+
+test "the address book names the numbers, and ignored columns name their files" with scenarios {
+  with_phones(
+    "time,direction,number,seconds,answered\n2026-12-31 23:50,out,0-2,15,no\n",
+    "",
+    () => {
+      write_file("book.csv", "Name;Notes;Number\nAnn;;01\nBob;;02\n")
+      outcome = run_command("--phone 01=ann.csv --names book.csv --print log")
+      expect outcome.stdout == "{log_headings}2026-12-31 23:50:00,Ann,Bob,15\n"
+      expect outcome.stderr == """
+        callers: book.csv: ignored columns: Notes
+        callers: ann.csv: ignored columns: answered
+
+        """
+    },
+  )
+}
+
+test "the address book may show that two phones are one person's" with scenarios {
+  with_phones(ann_calls_bob, export_headings, () => {
+    write_file("book.csv", "number,name\n01,Ann\n02,ann\n")
+    expect run_command("--phone {each("Ann", "01")}=ann.csv --phone 02=bob.csv --names book.csv")
+      == CommandResult { exit_code: 2, stderr: "callers: there's more than one --phone for Ann\n" }
+  })
+}
+
+test "a number with a second name is a mistake on that line" with scenarios {
+  with_phones("{export_headings}2026-12-31 23:50,out,07700 900123,15\n", "", () => {
+    write_file("book.csv", "number,name\n07700 900123,Bob\n07700900123,BOB\n07700-900123,Cy\n")
+    expect run_command("--phone Ann=ann.csv --names book.csv") == CommandResult {
+      exit_code: 1,
+      stderr: "callers: book.csv: line 4: 07700-900123 already has a different name\n",
+    }
   })
 }

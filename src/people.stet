@@ -1,6 +1,7 @@
 // Who's who on the family's phones, where one person may go by a name or by a number.
 import unicode
 import ./log { Directory, Person }
+import ./sheet { BadLog, Sheet }
 
 // A name or a number, as it's printed. Labels with the same key are the same person.
 pub data Label { printed: Text, key: Text }
@@ -42,13 +43,44 @@ pub Label is FromText {
   fn read(text: Str) -> Label? { Label.parse(text) }
 }
 
-pub type People { directory: Directory = Directory {} }
+// A row of the address book. `number` is the number's digits.
+pub data Listing { number: Text, name: Label }
 
-pub fn People.new() -> People { People {} }
+pub fn read_book(text: Str) -> Sheet<Listing> {
+  var name_keys = Map<Text, Text>()
+  sheet.read(text, :book, row => {
+    number = parse_number(row.required_cell(:number))
+      else fail row.bad_cell(:number, "a number such as 07700 900123")
+    name = Label.parse(row.required_cell(:name))
+      else fail row.bad_cell(:name, "a name that can be printed")
+    if name_keys.get_or_insert(number.key, name.key) != name.key {
+      fail BadLog { line: row.line, problem: "{number} already has a different name" }
+    }
 
-// Everyone is printed as they were spelled when first met.
+    Listing { number: number.key, name }
+  })
+}
+
+// Everyone is printed as they were spelled when they first went into `directory`.
+pub type People { directory: Directory, by_number: Map<Text, Person> }
+
+// The phones' owners are spelled as in the options, unless that's by a number that the book names.
+pub fn People.new(owners: [Label], book: [Listing]) -> People {
+  var directory = Directory {}, by_number = Map<Text, Person>()
+  for owner in owners {
+    if book.any(listing => listing.number == owner.key) { continue }
+    _ = directory.look_up(owner.key, owner.printed)
+  }
+
+  for listing in book {
+    by_number[listing.number] = directory.look_up(listing.name.key, listing.name.printed)
+  }
+
+  People { directory, by_number }
+}
+
 pub fn People.meet(edit self, label: Label) -> Person {
-  @directory.look_up(label.key, label.printed)
+  @by_number.get(label.key) else @directory.look_up(label.key, label.printed)
 }
 
 pub fn People.name(self, person: Person) -> Str { @directory.names[person] }

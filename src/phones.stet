@@ -3,7 +3,7 @@ import csv
 import printf
 import ./clock { Stamp }
 import ./exports { Entry }
-import ./people { Label, People }
+import ./people { Label, Listing, People }
 import ./sheet { BadLog, Sheet }
 
 pub data File { name: Text, bytes: List<u8> }
@@ -41,8 +41,11 @@ fn write_log(calls: [Entry], everyone: People) -> Text {
   text
 }
 
-pub fn merge(phones: [Phone]) -> Merged {
-  var everyone = People(), notes = List<Text>()
+pub fn merge(phones: [Phone], book: File?) -> Merged {
+  var notes = List<Text>(), listings = List<Listing>()
+  if book is some(file) { listings = file.read(edit notes, people.read_book) }
+
+  var everyone = People(phones.map(phone => phone.owner), listings)
   owners = phones.map(phone => everyone.meet(phone.owner))
   for at, owner in owners {
     if owners[..at].has(owner) { fail Refusal.two_phones(everyone.name(owner)) }

@@ -16,11 +16,13 @@ pub table Column | alias: Str? {
   answered       | "connected"
   direction      | none
   number         | none
+  name           | none
 }
 
 pub table Kind | needed: [Column]                       | optional: [Column] {
   log          | [:time, :caller, :callee]              | [:date, :seconds, :answered]
   export       | [:time, :direction, :number, :seconds] | [:date]
+  book         | [:number, :name]                       | []
 }
 
 // Returns none for a column that's ignored.
@@ -69,7 +71,7 @@ fn Kind.read_headings(self, headings: [Text], line: Int) -> List<Column?> {
   columns
 }
 
-fn heading_warnings(headings: [Text], columns: [Column?]) -> List<Text> {
+fn Kind.heading_warnings(self, headings: [Text], columns: [Column?]) -> List<Text> {
   var ignored = List<Text>()
   for at, heading in headings {
     if columns[at] is not none { continue }
@@ -79,7 +81,7 @@ fn heading_warnings(headings: [Text], columns: [Column?]) -> List<Text> {
 
   if ignored.is_empty() { return [] }
   var warnings: List<Text> = ["ignored columns: {ignored.join(", ")}"]
-  if not columns.has(:seconds) and not columns.has(:answered) {
+  if self is :log and not columns.has(:seconds) and not columns.has(:answered) {
     warnings.push("no seconds or answered column, so every call counts as answered")
   }
 
@@ -154,7 +156,7 @@ pub fn read<T: Owned>(text: Str, kind: Kind, read_row: fn(Row) -> T fails BadLog
     rows.push(read_row(Row { line, columns, cells }))
   }
 
-  Sheet { rows, warnings: heading_warnings(headings, columns) }
+  Sheet { rows, warnings: kind.heading_warnings(headings, columns) }
 }
 
 pub fn decode(bytes: [u8]) -> Str {
