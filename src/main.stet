@@ -50,7 +50,7 @@ type Failure =
   | bad_log(sheet.BadLog)
   | bad_phones(phones.Refusal)
   | read_failed(Text)
-  | out_is_log
+  | would_overwrite(sheet.Kind)
   | write_failed(Text)
 
 fn load(file: cli.File) -> phones.File {
@@ -96,14 +96,16 @@ fn make(options: Options, text: Str) -> Text {
 }
 
 // This goes by what the file holds, since a pipe doesn't show which file it came from.
-fn holds_a_log(path: Path) -> Bool {
-  io.stat(path)?.kind == :file and sheet.Kind.log.has_headings(io.read(path).utf8_lossy())
+fn kind_of_file(path: Path) -> sheet.Kind? {
+  if io.stat(path)?.kind != :file { return none }
+  text = io.read(path).utf8_lossy()
+  sheet.Kind.all.first_where(kind => kind.has_headings(text))
 }
 
 fn save(options: Options, output: Str) {
   is_new_log = options.is_invented() and options.print is :log
-  if not is_new_log and options.out is some(out) and holds_a_log(out.path()) {
-    fail Failure.out_is_log
+  if not is_new_log and options.out is some(out) and kind_of_file(out.path()) is some(kind) {
+    fail Failure.would_overwrite(kind)
   }
 
   io.save_or_print(options.out?.path(), add => add(output))
@@ -126,7 +128,7 @@ fn main() -> u8 {
       :bad_phones(:bad_file(name, bad)) => report_error(1, "{name}: line {bad.line}: {bad.problem}")
       :bad_phones(:two_phones(name)) => report_error(2, "there's more than one --phone for {name}")
       :read_failed(message) => report_error(2, message)
-      :out_is_log => report_error(2, "--out would overwrite the log")
+      :would_overwrite(kind) => report_error(2, "--out would overwrite the {kind.noun}")
       :write_failed(message) => report_error(3, message)
     }
   }

@@ -310,3 +310,28 @@ test "a number with a second name is a mistake on that line" with scenarios {
     }
   })
 }
+
+test "nothing but an invented log takes the place of an export or an address book" with scenarios {
+  (kept, noun) = each(
+    (ann_calls_bob, "export"),
+    ("\u{feff}Number;Duration;When;Direction;Note\r\nnot a row\r\n", "export"),
+    ("number,name\n01,Bob\n", "address book"),
+  )
+
+  options = each("", "night.csv --print log", "{both} --print log", "{both} --print advice", both)
+  with_phones(ann_calls_bob, export_headings, () => {
+    write_file("kept.csv", kept)
+    outcome = run_command("{options} -o kept.csv")
+    expect outcome.exit_code == 2
+    expect outcome.stderr.ends_with("callers: --out would overwrite the {noun}\n")
+    expect read_file("kept.csv") == kept
+  })
+}
+
+test "an export isn't replaced by the log that's made from it" with scenarios {
+  with_phones(ann_calls_bob, "", () => {
+    outcome = run_command("--phone Ann=ann.csv --print log -o ann.csv")
+    expect outcome.exit_code == 2 and outcome.stdout == "" and outcome.stderr.contains("overwrite")
+    expect read_file("ann.csv") == ann_calls_bob
+  })
+}

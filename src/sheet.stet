@@ -19,10 +19,10 @@ pub table Column | alias: Str? {
   name           | none
 }
 
-pub table Kind | needed: [Column]                       | optional: [Column] {
-  log          | [:time, :caller, :callee]              | [:date, :seconds, :answered]
-  export       | [:time, :direction, :number, :seconds] | [:date]
-  book         | [:number, :name]                       | []
+pub table Kind | noun: Str      | needed: [Column]                       | optional: [Column] {
+  log          | "log"          | [:time, :caller, :callee]              | [:date, :seconds, :answered]
+  export       | "export"       | [:time, :direction, :number, :seconds] | [:date]
+  book         | "address book" | [:number, :name]                       | []
 }
 
 // Returns none for a column that's ignored.
