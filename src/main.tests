@@ -335,3 +335,45 @@ test "an export isn't replaced by the log that's made from it" with scenarios {
     expect read_file("ann.csv") == ann_calls_bob
   })
 }
+
+fn on_the_eve(rows: [Str]) -> Text { rows.map(row => "2026-12-31 {row}\n").join("") }
+
+test "a call that's on both phones is kept as it came in" with scenarios {
+  ann = on_the_eve([
+    "22:00:00,out,Bob,10", "22:10:00,out,Bob,20", "22:20:00,out,Bob,0", "22:20:40,out,Bob,30",
+    "22:30:00,out,Bob,41", "22:30:20,out,Bob,42", "22:40:00,out,Bob,0",
+  ])
+  bob = on_the_eve([
+    "22:01:00,in,ann,11", "22:11:01,in,Ann,21", "22:20:42,in,Ann,31", "22:30:10,in,Ann,43",
+    "22:40:00,out,Ann,0",
+  ])
+  calls = on_the_eve([
+    "22:01:00,Ann,Bob,11", "22:10:00,Ann,Bob,20", "22:11:01,Ann,Bob,21", "22:20:00,Ann,Bob,0",
+    "22:20:42,Ann,Bob,31", "22:30:10,Ann,Bob,43", "22:30:20,Ann,Bob,42", "22:40:00,Ann,Bob,0",
+    "22:40:00,Bob,Ann,0",
+  ])
+
+  with_phones(export_headings + ann, export_headings + bob, () => {
+    expect run_command("{both} --print log") == CommandResult { stdout: log_headings + calls }
+  })
+}
+
+test "calls at the same time go by their phones, and then by each phone's order" with scenarios {
+  ann = on_the_eve(["23:50,out,Bob,15", "23:50,out,Eve,30"])
+  bob = """
+    date;time;direction;number;seconds;Service
+    2026-12-31;23:51;out;Di;0;mobile
+    2026-12-31;23:50;out;Cy;20;mobile
+    2026-12-31;23:50;in;Ann;15;mobile
+
+    """
+  calls = on_the_eve([
+    "23:50:00,Ann,Bob,15", "23:50:00,Bob,Cy,20", "23:50:00,Ann,Eve,30", "23:51:00,Bob,Di,0",
+  ])
+  with_phones(export_headings + ann, bob, () => {
+    expect run_command("--phone Bob=bob.csv --phone Ann=ann.csv --print log") == CommandResult {
+      stdout: log_headings + calls,
+      stderr: "callers: bob.csv: ignored columns: Service\n",
+    }
+  })
+}

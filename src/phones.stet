@@ -3,6 +3,7 @@ import csv
 import printf
 import ./clock { Stamp }
 import ./exports { Entry }
+import ./pairing
 import ./people { Label, Listing, People }
 import ./sheet { BadLog, Sheet }
 
@@ -24,6 +25,17 @@ fn File.read<T: Owned>(
   name = printf.replace_control_chars(@name)
   for warning in file.warnings { warnings.push("{name}: {warning}") }
   take file.rows
+}
+
+// A pair's incoming row is the one that's kept, since voicemail looks answered to the caller.
+fn sift(rows: [Entry]) -> List<Entry> {
+  partners = pairing.find_partners(rows)
+  var calls = List<Entry>()
+  for id, row in rows {
+    if not row.is_outgoing or partners[id] is none { calls.push(row) }
+  }
+
+  calls
 }
 
 fn write_log(calls: [Entry], everyone: People) -> Text {
@@ -64,5 +76,5 @@ pub fn merge(phones: [Phone], book: File?) -> Merged {
   // The sort is stable, so rows at the same time go by their phones, and then by each phone's
   // order.
   rows.sort_by_int(row => row.order())
-  Merged { log: write_log(rows, everyone), notes }
+  Merged { log: write_log(sift(rows), everyone), notes }
 }
