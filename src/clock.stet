@@ -64,6 +64,12 @@ pub fn Stamp.has_form_of(self, other: Stamp) -> Bool {
   (@date is none) == (other.date is none) and (@offset is none) == (other.offset is none)
 }
 
+// A night runs from noon on its date up to the next noon, by the clock as it's written.
+pub fn Stamp.is_on_night_of(self, night: time.Date) -> Bool {
+  date = @date else return false
+  date.day_number() - night.day_number() == if @second < noon { 1 } else { 0 }
+}
+
 // Milliseconds that sort stamps of one form. Those with no date are counted from `opening`.
 pub fn Stamp.order(self, opening: DaySecond) -> Int {
   seconds = match @date {

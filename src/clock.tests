@@ -27,6 +27,15 @@ expect stamp("0:00").spoken() == "12:00 a.m."
 expect stamp("12:00:59").spoken() == "12:00 p.m."
 expect stamp("2027-01-01T01:00+02:00").order(0) < stamp("2026-12-31T23:30Z").order(0)
 
+test "a night runs from noon to noon, whatever the zone" {
+  night = time.Date.of(2026, 12, 31) else panic("that's a date")
+  zone = each("", "Z", "-05:00", "+14:00")
+  inside = each("2026-12-31 12:00", "2027-01-01 00:00", "2027-01-01 11:59:59.999")
+  outside = each("2026-12-31 11:59:59.999", "2027-01-01 12:00", "2027-12-31 23:00")
+  expect stamp("{inside}{zone}").is_on_night_of(night)
+  expect not stamp("{outside}{zone}").is_on_night_of(night)
+}
+
 expect opening_time([600, 85_000, 86_000]) == 85_000
 expect opening_time([17 * 3600, 9 * 3600, 13 * 3600]) == 9 * 3600
 

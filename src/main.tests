@@ -261,6 +261,9 @@ test "options that don't make sense with phones" with scenarios {
     "{both} --calls 5",
     "{both} --names missing.csv",
     "--names night.csv",
+    "{both} --night 2026-02-30",
+    "--night 2026-12-31",
+    "night.csv --night 2026-12-31",
   )
 
   with_phones(ann_calls_bob, export_headings, () => {
@@ -287,6 +290,7 @@ test "the address book names the numbers, and ignored columns name their files" 
       expect outcome.stderr == """
         callers: book.csv: ignored columns: Notes
         callers: ann.csv: ignored columns: answered
+        callers: rows 1, calls 1, seen twice 0, other nights 0
 
         """
     },
@@ -354,7 +358,10 @@ test "a call that's on both phones is kept as it came in" with scenarios {
   ])
 
   with_phones(export_headings + ann, export_headings + bob, () => {
-    expect run_command("{both} --print log") == CommandResult { stdout: log_headings + calls }
+    expect run_command("{both} --print log") == CommandResult {
+      stdout: log_headings + calls,
+      stderr: "callers: rows 12, calls 9, seen twice 3, other nights 0\n",
+    }
   })
 }
 
@@ -373,7 +380,102 @@ test "calls at the same time go by their phones, and then by each phone's order"
   with_phones(export_headings + ann, bob, () => {
     expect run_command("--phone Bob=bob.csv --phone Ann=ann.csv --print log") == CommandResult {
       stdout: log_headings + calls,
-      stderr: "callers: bob.csv: ignored columns: Service\n",
+      stderr: """
+        callers: bob.csv: ignored columns: Service
+        callers: rows 5, calls 4, seen twice 1, other nights 0
+
+        """,
+    }
+  })
+}
+
+test "a pair belongs to the night of its incoming row" with scenarios {
+  ann = """
+    {export_headings}2026-12-31 11:59:58,out,Bob,60
+    2026-12-31 11:59:59,in,\u{202a}020-7946-0958\u{202c},5
+    2026-12-31 23:00,rejected,,7
+    2027-01-01 11:59:58,out,Bob,9
+    2027-01-01 11:59:59,OUT,020 7946 0958,
+
+    """
+  bob = "{export_headings}2026-12-31 12:00:00,in,Ann,59\n2027-01-01 12:00:00,in,Ann,8\n"
+  with_phones(ann, bob, () => {
+    expect run_command("{both} --night 2026-12-31 --print log") == CommandResult {
+      stdout: """
+        {log_headings}2026-12-31 12:00:00,Ann,Bob,59
+        2026-12-31 23:00:00,Withheld,Ann,0
+        2027-01-01 11:59:59,Ann,020-7946-0958,0
+
+        """,
+      stderr: "callers: rows 7, calls 3, seen twice 2, other nights 2\n",
+    }
+
+    expect run_command("{both} --night 2026-06-01 --print advice") == CommandResult {
+      stdout: "Lies dormant. Nobody rang anybody.\n",
+      stderr: "callers: rows 7, calls 0, seen twice 2, other nights 5\n",
+    }
+  })
+}
+
+test "the rows of other nights are still checked" with scenarios {
+  bob = "{export_headings}2026-12-31 23:50,in,Ann,15\n2026-06-01 09:00,sideways,Cy,20\n"
+  with_phones(ann_calls_bob, bob, () => {
+    expect run_command("{both} --night 2026-12-31") == CommandResult {
+      exit_code: 1,
+      stderr: "callers: bob.csv: line 3: the direction column needs out, outgoing, in, incoming, missed or rejected\n",
+    }
+  })
+}
+
+test "a family's New Year's Eve, from three phones and an address book" with scenarios {
+  ann = """
+    {export_headings}2026-12-25 10:00:00,out,07700 900456,12:00
+    2026-12-31 23:52:10,out,07700 900123,3:20
+    2027-01-01 00:05:00,out,07700-900456,0:25
+    2027-01-01 00:20:03,in,+44 7700 900123,1:03:20
+
+    """
+  bob = """
+    Time,Direction,Number,Duration
+    2027-01-01 00:20:00,Outgoing,07700 900111,1:03:21
+    2026-12-31 23:58:00,Outgoing,(07700) 900456,3:00
+    2026-12-31 23:52:14,Incoming,\u{202a}07700 900111\u{202c},3:19
+
+    """
+  cy = """
+    {export_headings}2027-01-01 00:05:02,missed,07700900111,18
+    2027-01-01 00:09:00,out,020 7946 0958,45
+
+    """
+  book = "number,name\n07700 900111,ANN\n07700 900123,Bob\n+44 7700 900123,Bob\n07700 900456,\"Cy, Jr.\"\n"
+  options = "{both} --phone '07700 900456=cy.csv' --names book.csv --night 2026-12-31"
+  stderr = "callers: rows 9, calls 5, seen twice 3, other nights 1\n"
+  with_phones(ann, bob, () => {
+    write_file("cy.csv", cy)
+    write_file("book.csv", book)
+    printed = """
+      {log_headings}2026-12-31 23:52:14,Ann,Bob,199
+      2026-12-31 23:58:00,Bob,"Cy, Jr.",180
+      2027-01-01 00:05:02,Ann,"Cy, Jr.",0
+      2027-01-01 00:09:00,"Cy, Jr.",020 7946 0958,45
+      2027-01-01 00:20:03,Bob,Ann,3800
+
+      """
+    expect run_command("{options} --print log") == CommandResult { stdout: printed, stderr }
+    expect run_command("{options} -o packet.svg") == CommandResult { stderr }
+    expect read_file("packet.svg") == run_command("-", input: printed).stdout
+    expect run_command("{options} --print advice") == CommandResult {
+      stdout: """
+        Germinates at 11:52 p.m. Sown when Ann rang Bob on 31 December 2026.
+        Spreads by Bob. Bob made 2 of the 3 calls that passed a greeting on.
+        Grows to 3 calls. The longest chain runs from Ann to 020 7946 0958.
+        Flowers from midnight. 3 calls opened, with 1 on the line at the stroke.
+        Foliage may need cutting back. Bob kept Ann for 1 hour 3 minutes 20 seconds.
+        Some buds will not open. 1 of 5 calls went unanswered.
+        Do not plant near 020 7946 0958. 020 7946 0958 answered 1 call from which nothing grew.
+
+        """,
+      stderr,
     }
   })
 }

@@ -1,6 +1,7 @@
 // Makes one log from the family's phones.
 import csv
 import printf
+import time
 import ./clock { Stamp }
 import ./exports { Entry }
 import ./pairing
@@ -27,15 +28,23 @@ fn File.read<T: Owned>(
   take file.rows
 }
 
+// What became of the rows.
+data Sifted { calls: List<Entry> = [], seen_twice: Size = 0, other_nights: Size = 0 }
+
 // A pair's incoming row is the one that's kept, since voicemail looks answered to the caller.
-fn sift(rows: [Entry]) -> List<Entry> {
-  partners = pairing.find_partners(rows)
-  var calls = List<Entry>()
+fn sift(rows: [Entry], partners: [Size?], night: time.Date?) -> Sifted {
+  var sifted = Sifted {}
   for id, row in rows {
-    if not row.is_outgoing or partners[id] is none { calls.push(row) }
+    if row.is_outgoing and partners[id] is not none {
+      sifted.seen_twice += 1
+    } else if night is some(date) and not row.at.is_on_night_of(date) {
+      sifted.other_nights += 1
+    } else {
+      sifted.calls.push(row)
+    }
   }
 
-  calls
+  sifted
 }
 
 fn write_log(calls: [Entry], everyone: People) -> Text {
@@ -53,7 +62,7 @@ fn write_log(calls: [Entry], everyone: People) -> Text {
   text
 }
 
-pub fn merge(phones: [Phone], book: File?) -> Merged {
+pub fn merge(phones: [Phone], book: File?, night: time.Date?) -> Merged {
   var notes = List<Text>(), listings = List<Listing>()
   if book is some(file) { listings = file.read(edit notes, people.read_book) }
 
@@ -76,5 +85,10 @@ pub fn merge(phones: [Phone], book: File?) -> Merged {
   // The sort is stable, so rows at the same time go by their phones, and then by each phone's
   // order.
   rows.sort_by_int(row => row.order())
-  Merged { log: write_log(sift(rows), everyone), notes }
+  Sifted { calls, seen_twice, other_nights } = sift(rows, pairing.find_partners(rows), night)
+  notes.push(
+    "rows {rows.size}, calls {calls.size}, seen twice {seen_twice}, other nights {other_nights}"
+  )
+
+  Merged { log: write_log(calls, everyone), notes }
 }
