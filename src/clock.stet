@@ -66,6 +66,11 @@ pub fn Stamp.has_form_of(self, other: Stamp) -> Bool {
 
 // A night runs from noon on its date up to the next noon, by the clock as it's written.
 pub fn Stamp.is_on_night_of(self, night: time.Date) -> Bool {
+  claim if @date is some(written) {
+    since_noon = (written.day_number() - night.day_number()) * 24 * 3600 + @second - 12 * 3600
+    result == (0 <= since_noon < 24 * 3600)
+  }
+
   date = @date else return false
   date.day_number() - night.day_number() == if @second < noon { 1 } else { 0 }
 }

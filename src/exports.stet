@@ -56,6 +56,11 @@ fn read_entry(row: Row, owner: Person, edit everyone: People) -> Entry {
 // The rows come in the phone's own order, which is from the bottom if it lists the newest first.
 // `first` is the first time that was read from any phone.
 pub fn read(text: Str, owner: Person, edit everyone: People, edit first: Stamp?) -> Sheet<Entry> {
+  // There's one row for each line that isn't blank, apart from the headings.
+  claim if succeeds {
+    result.rows.size == text.lines().count(line => not line.is_empty()) - 1
+  }
+
   var export = sheet.read(text, :export, row => {
     entry = read_entry(row, owner, edit everyone)
     if first is none { first = entry.at }

@@ -3,8 +3,31 @@ import ./exports { Entry }
 
 const window_ms = 60_000
 
+// Whether `made` is one person's outgoing row to another, and `got` is the other's incoming row
+// from them, at most 60 seconds before or after.
+pub spec fn are_one_call(made: Entry, got: Entry) -> Bool {
+  made.is_outgoing
+    and not got.is_outgoing
+    and made.caller == got.caller
+    and made.callee == got.callee
+    and -60 * 1000 <= made.order() - got.order() <= 60 * 1000
+}
+
+// Each row is its partner's partner, so none pairs twice, and the two could be one call.
+pub spec fn are_sound(rows: [Entry], partners: [Size?]) -> Bool {
+  partners.size == rows.size and every id in 0..rows.size {
+    if partners[id] is some(other) {
+      other < rows.size
+        and partners[other] == id
+        and (are_one_call(rows[id], rows[other]) or are_one_call(rows[other], rows[id]))
+    }
+  }
+}
+
 // Each person has one phone, so such rows are on the caller's and on the callee's.
 fn can_pair(a: Entry, b: Entry) -> Bool {
+  claim result == (are_one_call(a, b) or are_one_call(b, a))
+
   a.is_outgoing != b.is_outgoing
     and (a.caller, a.callee) == (b.caller, b.callee)
     and (a.order() - b.order()).abs() <= window_ms
@@ -71,11 +94,17 @@ fn Lineup.take_first(edit self, at: Size) {
 // Returns each row's partner, taking the closest pairs first. Ties go to the earlier outgoing row,
 // and then to the earlier incoming row, so rows at the same time have to be in their phone's order.
 pub fn find_partners(rows: [Entry]) -> List<Size?> {
+  claim are_sound(rows, result)
+
   var partners = List.filled<Size?>(rows.size, none), lineup = Lineup(rows)
   while lineup.gaps.pop(is_closer) is some(gap) {
+    invariant are_sound(rows, partners)
+
     while lineup.runs[gap.left].rows.first() is some(a)
         and lineup.runs[gap.right].rows.first() is some(b)
         and join(rows, edit partners, a, b) {
+      invariant are_sound(rows, partners)
+
       lineup.take_first(gap.left)
       lineup.take_first(gap.right)
     }

@@ -31,10 +31,57 @@ fn File.read<T: Owned>(
 // What became of the rows.
 data Sifted { calls: List<Entry> = [], seen_twice: Size = 0, other_nights: Size = 0 }
 
+spec type Fate = cord | seen_twice | other_night
+
+spec fn has_fate(rows: [Entry], partners: [Size?], night: time.Date?, id: Int, fate: Fate) -> Bool {
+  row = rows.get(id) else return false
+  is_dropped = row.is_outgoing and partners.get(id) is some(some(_))
+  is_wanted = if night is some(date) { row.at.is_on_night_of(date) } else { true }
+  match fate {
+    :cord => not is_dropped and is_wanted
+    :seen_twice => is_dropped
+    :other_night => not is_dropped and not is_wanted
+  }
+}
+
+// Those of the first `count` rows that have this fate, in order.
+spec fn with_fate(
+  rows: [Entry],
+  partners: [Size?],
+  night: time.Date?,
+  count: Int,
+  fate: Fate,
+) -> [Entry] {
+  range_list(0, count)
+    .filter(id => has_fate(rows, partners, night, id, fate))
+    .filter_map(id => rows.get(id))
+}
+
 // A pair's incoming row is the one that's kept, since voicemail looks answered to the caller.
 fn sift(rows: [Entry], partners: [Size?], night: time.Date?) -> Sifted {
+  proved require pairing.are_sound(rows, partners)
+  claim result.calls.size + result.seen_twice + result.other_nights == rows.size
+  claim result.calls == with_fate(rows, partners, night, rows.size, :cord)
+  claim result.seen_twice == with_fate(rows, partners, night, rows.size, :seen_twice).size
+  claim result.other_nights == with_fate(rows, partners, night, rows.size, :other_night).size
+
+  // Pairing loses no call. A row that's left out has another that stands for it.
+  claim if night is none {
+    every id in 0..rows.size {
+      result.calls.has(rows[id])
+        or (partners[id] is some(other)
+          and pairing.are_one_call(rows[id], rows[other])
+          and result.calls.has(rows[other]))
+    }
+  }
+
   var sifted = Sifted {}
   for id, row in rows {
+    invariant sifted.calls.size + sifted.seen_twice + sifted.other_nights == id
+    invariant sifted.calls == with_fate(rows, partners, night, id, :cord)
+    invariant sifted.seen_twice == with_fate(rows, partners, night, id, :seen_twice).size
+    invariant sifted.other_nights == with_fate(rows, partners, night, id, :other_night).size
+
     if row.is_outgoing and partners[id] is not none {
       sifted.seen_twice += 1
     } else if night is some(date) and not row.at.is_on_night_of(date) {
