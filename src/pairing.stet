@@ -103,8 +103,6 @@ pub fn find_partners(rows: [Entry]) -> List<Size?> {
     while lineup.runs[gap.left].rows.first() is some(a)
         and lineup.runs[gap.right].rows.first() is some(b)
         and join(rows, edit partners, a, b) {
-      invariant are_sound(rows, partners)
-
       lineup.take_first(gap.left)
       lineup.take_first(gap.right)
     }

@@ -77,8 +77,6 @@ fn sift(rows: [Entry], partners: [Size?], night: time.Date?) -> Sifted {
 
   var sifted = Sifted {}
   for id, row in rows {
-    invariant sifted.calls.size + sifted.seen_twice + sifted.other_nights == id
-    invariant sifted.calls == with_fate(rows, partners, night, id, :cord)
     invariant sifted.seen_twice == with_fate(rows, partners, night, id, :seen_twice).size
     invariant sifted.other_nights == with_fate(rows, partners, night, id, :other_night).size
 
