@@ -41,20 +41,62 @@ output or the exit code.
 A row is one line. A cell may be in quotes, but they have to close on that line, so a ditto mark (")
 or a note of several lines is a mistake in the log.
 
-It exits with 1 for a mistake in the log, 2 for a wrong option or a file that can't be read, and 3 if
+It exits with 1 for a mistake in a file, 2 for a wrong option or a file that can't be read, and 3 if
 the output can't be written.
 
 Names are always set at the same size, and a crowded night makes a larger packet, so zoom in or print
 it big. 10,000 calls take a few seconds, and make about 20 MB.
 
+## From the family's phones
+    out/callers --phone Ann=ann.csv --phone Bob=bob.csv --names book.csv --night 2026-12-31
+
+Give one `--phone WHO=FILE` for each person, in place of a log. An export is read by a log's rules,
+but has these four columns, and perhaps `date`:
+
+    time,direction,number,seconds
+    2026-12-31 23:52:10,out,07700 900123,3:20
+
+- Every row needs a date. Zones are on every phone's rows or on none.
+- The direction is `out`, `outgoing`, `in`, `incoming`, `missed` or `rejected`, in any case. The
+  last two are incoming and unanswered, whatever their seconds.
+- WHO and the number column each hold a name or a number. A number has digits, and otherwise only
+  `+-.()`, spaces and direction marks, which aren't printed. Numbers with the same digits are the
+  same, and an empty cell is the person Withheld.
+- `--names` is an optional address book, with the columns `number` and `name`. A person may have
+  several numbers, but a number has only one name. An unlisted number serves as a name.
+- Everyone is printed as first spelled: in the options, then the book, then each export from the top.
+- Ann's outgoing row to Bob and Bob's incoming row from Ann can be one call, seen twice. The closest
+  pair is taken first, and ties go to the earlier outgoing row, then the earlier incoming row. The
+  incoming row is the one that's kept, since voicemail looks answered to the caller.
+- `--night` is optional. After pairing, it keeps the calls from noon on that date until just before
+  the next noon, by the clock as written. The other rows are still checked.
+
+`--print log` gives the calls as a log, which makes the very same packet and advice. Mistakes and
+warnings name their file, and then a line on standard error says what became of the rows:
+
+    callers: rows 9, calls 5, seen twice 3, other nights 1
+
 ## Limits
 - A log with no dates is taken to last under a day, and to begin after its longest lull. So 06:00,
   07:00, 22:00 begins at 22:00. Give dates if that's wrong.
 - Names that only look alike are two people, such as O'Neill and O’Neill.
+- Two phones' rows are one call only if they're at most 60 seconds apart. If the phones' clocks
+  differ by more, the call is counted twice.
+- Phones' calls at the same time go by the order of the kept rows' `--phone` options, and then by
+  that phone's own order, which may be newest first. That may not be the order in which they were made.
+- 07700 900123 and +44 7700 900123 are two people, unless the address book gives both one name.
 
 ## What's proved, and what's only tested
-**Proved,** for any log that's accepted: it has as many calls as it has lines after the headings,
-leaving out blank ones.
+**Proved,** for any log or export that's accepted: as many calls or rows are read as it has lines
+after the headings, leaving out blank ones.
+
+**Proved,** for any list of phones' rows:
+- No row pairs twice. A pair is an outgoing and an incoming row with the same caller and callee, at
+  most 60 seconds apart. That every pair is found, and the closest first, is only tested.
+- Every row is exactly one of these: a call that's kept, the outgoing half of a pair, or a call on
+  another night. The three counts are exact, and add up to the number of rows.
+- A night runs from noon up to the next noon, by the clock as written. With no night given, a row is
+  left out only if the incoming row that it paired with is kept.
 
 **Proved,** for any list of calls:
 - Putting calls in order loses none, and goes by their time to the millisecond. Calls that are
@@ -74,14 +116,18 @@ leaving out blank ones.
   person's count of greetings passed on, and of calls from which nothing grew, is exact. Whoever is
   picked from such a list is named most often in it.
 
-The proofs in that list begin with calls that have been read, and stop at those lists and figures.
-They say nothing about how one step is handed to the next, where anything is drawn, or what's
-printed.
+The proofs in those two lists begin with rows or calls that have been read, and stop at those lists
+and figures. They say nothing about how one step is handed to the next, where anything is drawn, or
+what's printed.
 
 **Checked on every run:** the layout has exactly one cord and one tip for each call.
 
 **Only tested:**
-- Reading each row, giving the line of a bad one, the warnings, and refusing to overwrite a log.
+- Reading each row, giving the line of a bad one, the warnings, and refusing to overwrite a log, an
+  export or an address book.
+- Who's who on the phones, the order of their calls, and printing their log and counts.
+  test/families.py compares those and the pairs with a slow model, and checks that the printed log
+  makes the same packet and advice.
 - The advice's other counts, and its names and wording. Every word is compared with a slow model.
 - All the layout and drawing. test/read_back.py reads finished packets of up to 10,000 calls, and
   compares them with their logs. It checks that:

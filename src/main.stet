@@ -15,8 +15,7 @@ import ./town
 const default_seed = 1
 const default_calls = 72
 
-// Turns a log of calls into a seed packet. With no LOG or --phone, it invents a town's New Year's
-// Eve.
+// Turns a log of calls into a seed packet. With no LOG or --phone, it invents a New Year's Eve.
 data Options {
   // a CSV of time, caller, callee and perhaps seconds, or - for standard input
   log: cli.FileOrDash?,
