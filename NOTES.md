@@ -1,8 +1,9 @@
 # Notes
 
 ## Open questions
-- Should an invented log be allowed to replace an export or an address book? They're protected just
-  as logs are, so `callers --print log -o ann.csv`, with `--phone` forgotten, overwrites Ann's export.
+- How should `--hide-numbers` print two people whose numbers end in the same four digits? If both were
+  `No. 0958`, the log would make them one person, against rules 1, 2, 5 and 12. So for now the second
+  is `No. 0958 (b)`.
 
 ## Rules that must always hold
 1. Every call is exactly one cord, and I can follow it from its caller's jack, by way of the jack
@@ -22,6 +23,9 @@
 11. Every row of every export is exactly one of these: a cord, the dropped half of one pair, or a
     call on another night. So the counts always add up.
 12. The log that's printed from phones, given back as LOG, makes the very same packet and advice.
+13. With `--hide-numbers`, the packet, the advice and the printed log give away no more than the last
+    four digits of any number.
+14. `--out` never overwrites an export or an address book.
 
 ## Other rules that a user would notice
 - A call is received when it starts, and only if it's answered. Nothing sprouts from a bud.
@@ -61,7 +65,8 @@
 - In a length such as `3:20` or `1:03:20`, the first part may be any size, as in `75:00`. Each part
   after it has two digits, and is under 60.
 - `--out` refuses to overwrite any file that begins with the headings of a log, an export or an
-  address book, unless it's saving an invented log. A log made from phones isn't invented.
+  address book. Only an invented log may replace a log, and not one whose headings would also do for
+  an export or an address book. A log made from phones isn't invented.
 
 ### Phones
 - Exports and address books are read by a log's rules, and `when` and `duration` serve as headings
@@ -81,3 +86,8 @@
   book, two phones for one person, and then each export from the top.
 - The address book's warnings come before the exports'. They and the counts come only once every
   file is accepted, even if the output then can't be saved.
+- `--hide-numbers` prints a number of five digits or more as `No. ` and its last four, even if it's
+  a phone's owner or a name in the address book. Names, `--town` and standard error aren't hidden.
+- Hiding never makes two people one. Of numbers that end alike, the first in the printed log is
+  `No. 0958`, and the rest get `(b)` to `(z)`, then `(aa)` and so on. A number passes over anything
+  that's someone's real name. Only the people in the printed log count for this.
