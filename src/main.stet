@@ -96,16 +96,20 @@ fn make(options: Options, text: Str) -> Text {
   }
 }
 
+// Returns what would be lost by saving over this text. Its headings may do for more than one kind.
+fn protected_kind(text: Str, is_new_log: Bool) -> sheet.Kind? {
+  sheet.Kind.all.first_where(kind => kind.has_headings(text) and not (is_new_log and kind is :log))
+}
+
 // This goes by what the file holds, since a pipe doesn't show which file it came from.
-fn kind_of_file(path: Path) -> sheet.Kind? {
+fn protected_kind_of_file(path: Path, is_new_log: Bool) -> sheet.Kind? {
   if io.stat(path)?.kind != :file { return none }
-  text = io.read(path).utf8_lossy()
-  sheet.Kind.all.first_where(kind => kind.has_headings(text))
+  protected_kind(io.read(path).utf8_lossy(), is_new_log)
 }
 
 fn save(options: Options, output: Str) {
   is_new_log = options.is_invented() and options.print is :log
-  if not is_new_log and options.out is some(out) and kind_of_file(out.path()) is some(kind) {
+  if options.out is some(out) and protected_kind_of_file(out.path(), is_new_log) is some(kind) {
     fail Failure.would_overwrite(kind)
   }
 

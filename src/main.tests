@@ -315,19 +315,54 @@ test "a number with a second name is a mistake on that line" with scenarios {
   })
 }
 
-test "nothing but an invented log takes the place of an export or an address book" with scenarios {
+test "nothing takes the place of an export or an address book" with scenarios {
   (kept, noun) = each(
     (ann_calls_bob, "export"),
     ("\u{feff}Number;Duration;When;Direction;Note\r\nnot a row\r\n", "export"),
     ("number,name\n01,Bob\n", "address book"),
   )
 
-  options = each("", "night.csv --print log", "{both} --print log", "{both} --print advice", both)
+  options = each(
+    "",
+    "--print log",
+    "--seed 7 --print log",
+    "night.csv --print log",
+    "{both} --print log",
+    "{both} --print advice",
+    both,
+  )
+
   with_phones(ann_calls_bob, export_headings, () => {
     write_file("kept.csv", kept)
     outcome = run_command("{options} -o kept.csv")
     expect outcome.exit_code == 2
     expect outcome.stderr.ends_with("callers: --out would overwrite the {noun}\n")
+    expect read_file("kept.csv") == kept
+  })
+}
+
+test "an export is still there to be read after --phone was forgotten" with scenarios {
+  with_phones(export_headings + on_the_eve(["23:50,out,020 7946 0958,15"]), "", () => {
+    expect run_command("--print log -o ann.csv")
+      == CommandResult { exit_code: 2, stderr: "callers: --out would overwrite the export\n" }
+    expect run_command("--phone Ann=ann.csv --print log") == CommandResult {
+      stdout: log_headings + on_the_eve(["23:50:00,Ann,020 7946 0958,15"]),
+      stderr: "callers: rows 1, calls 1, seen twice 0, other nights 0\n",
+    }
+  })
+}
+
+test "an invented log doesn't replace an export or a book that would also do as a log"
+    with scenarios {
+  (kept, noun) = each(
+    ("time,from,to,direction,number,seconds\n", "export"),
+    ("number,name,when,from,to\n", "address book"),
+  )
+
+  with_tool(() => {
+    write_file("kept.csv", kept)
+    expect run_command("--print log -o kept.csv")
+      == CommandResult { exit_code: 2, stderr: "callers: --out would overwrite the {noun}\n" }
     expect read_file("kept.csv") == kept
   })
 }

@@ -30,6 +30,17 @@ expect_exit 2 "$PROGRAM" - -o night.csv < night.csv
 expect_text err 'would overwrite the log'
 cmp night.csv original.csv
 
+# An export is safe even from an invented log, which can still go to a new file or a stream.
+printf 'time,direction,number,seconds\n' > ann.csv
+ln -s ann.csv phone.csv
+expect_exit 2 "$PROGRAM" --print log -o phone.csv
+expect_text err 'would overwrite the export'
+expect_text ann.csv direction
+expect_exit 0 "$PROGRAM" --print log -o invented.csv
+expect_exit 0 "$PROGRAM" --print log -o /dev/stdout
+cmp out invented.csv
+"$PROGRAM" --print log -o /dev/stdout | cmp - invented.csv
+
 expect_exit 0 "$PROGRAM" - -o packet.svg < night.csv
 expect_text packet.svg 'Ann to Bob at 11:52 p.m.'
 
