@@ -23,6 +23,7 @@ data Options {
   phones: List<(Label, cli.File)>,
   names: cli.File?,          // an address book for the phones, as a CSV of number and name
   night: time.Date?,         // keep only the phones' calls from noon on this date to the next noon
+  hide_numbers: Bool,        // print only the last four digits of the phones' numbers, as No. 0958
   out: cli.File?,            // save to this file, and don't print
   print: Product = :packet,  // what to make
   town: Text?,               // the name of the variety, to go under the title
@@ -33,7 +34,9 @@ data Options {
     "--seed and --calls invent a night, so they can't go with a LOG",
     phones.is_empty() or (log is none and seed is none and calls is none),
     "--phone can't go with a LOG, --seed or --calls",
-    (names is none and night is none) or not phones.is_empty(), "--names and --night need a --phone"
+    (names is none and night is none) or not phones.is_empty(),
+    "--names and --night need a --phone",
+    not hide_numbers or not phones.is_empty(), "--hide-numbers needs --phone"
 
 Options is cli.Cli {
   log as "LOG",
@@ -63,7 +66,10 @@ fn load(file: cli.File) -> phones.File {
 fn log_from_phones(options: Options) -> Text {
   family = options.phones.map(((owner, file)) => phones.Phone { owner, export: load(file) })
   book = options.names.map(load)
-  merged = phones.merge(family, book, options.night) catch e { fail Failure.bad_phones(e) }
+  merged = phones.merge(family, book, options.night, options.hide_numbers) catch e {
+    fail Failure.bad_phones(e)
+  }
+
   for note in merged.notes { io.print_error("callers: {note}") }
   take merged.log
 }

@@ -27,6 +27,9 @@ fn parse_number(written: Str) -> Label? {
   Label { printed: unicode.words(shown).join(" "), key: digits }
 }
 
+// Returns none for a name.
+pub fn digits_of(printed: Str) -> Text? { parse_number(printed)?.key }
+
 // Returns none for what's neither a number nor a name that a log could hold.
 pub fn Label.parse(written: Str) -> Label? {
   if parse_number(written) is some(number) { return number }
@@ -84,3 +87,5 @@ pub fn People.meet(edit self, label: Label) -> Person {
 }
 
 pub fn People.name(self, person: Person) -> Str { @directory.names[person] }
+
+pub fn People.rename(edit self, person: Person, name: Str) { @directory.names[person] = name }

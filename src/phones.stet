@@ -4,6 +4,8 @@ import printf
 import time
 import ./clock { Stamp }
 import ./exports { Entry }
+import ./hiding
+import ./log { Person }
 import ./pairing
 import ./people { Label, Listing, People }
 import ./sheet { BadLog, Sheet }
@@ -92,6 +94,15 @@ fn sift(rows: [Entry], partners: [Size?], night: time.Date?) -> Sifted {
   sifted
 }
 
+// Only the people in these calls are renamed, in the order in which the log first names them.
+fn hide_numbers(calls: [Entry], edit everyone: People) {
+  var seen = Set<Person>()
+  for call in calls { seen.extend([call.caller, call.callee]) }
+  cast = seen.keys()
+  shown = hiding.hide_numbers(cast.map(person => "{everyone.name(person)}"))
+  for at, person in cast { everyone.rename(person, shown[at]) }
+}
+
 fn write_log(calls: [Entry], everyone: People) -> Text {
   var text = "time,caller,callee,seconds\n"
   for call in calls {
@@ -107,7 +118,7 @@ fn write_log(calls: [Entry], everyone: People) -> Text {
   text
 }
 
-pub fn merge(phones: [Phone], book: File?, night: time.Date?) -> Merged {
+pub fn merge(phones: [Phone], book: File?, night: time.Date?, hides_numbers: Bool) -> Merged {
   var notes = List<Text>(), listings = List<Listing>()
   if book is some(file) { listings = file.read(edit notes, people.read_book) }
 
@@ -135,5 +146,6 @@ pub fn merge(phones: [Phone], book: File?, night: time.Date?) -> Merged {
     "rows {rows.size}, calls {calls.size}, seen twice {seen_twice}, other nights {other_nights}"
   )
 
+  if hides_numbers { hide_numbers(calls, edit everyone) }
   Merged { log: write_log(calls, everyone), notes }
 }
