@@ -5,3 +5,18 @@ test "a name or a short number is printed as it is" {
   name = each("999", "14-71", "+(1) 2.3-4", "Flat 12", "Bus 12345", "No. 12345", "Withheld", "-")
   expect hide_numbers([name]) == [name]
 }
+
+expect hide_numbers(["020 7946 0958", "11111", "0161 496 0958", "0958", "1-0958"])
+  == ["No. 0958", "No. 1111", "No. 0958 (b)", "0958", "No. 0958 (c)"]
+
+test "a number passes over real names, wherever they come" {
+  expect hide_numbers(["No. 0958 (B)", "10958", "20958", "no. 0958"])
+    == ["No. 0958 (B)", "No. 0958 (c)", "No. 0958 (d)", "no. 0958"]
+}
+
+test "the letters don't run out" {
+  shown = hide_numbers(List.filled_by(703, at => "{at}0958"))
+  expect Set.of(shown).size == 703
+  expect [25, 26, 27, 701, 702].map(at => shown[at])
+    == ["z", "aa", "ab", "zz", "aaa"].map(suffix => "No. 0958 ({suffix})")
+}

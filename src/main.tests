@@ -642,3 +642,25 @@ test "--hide-numbers needs --phone, and is in the help" with scenarios {
     expect run_command("--help").stdout.contains("--hide-numbers")
   })
 }
+
+test "two strangers whose numbers end alike are still two people" with scenarios {
+  // Nothing sprouts, since the one who's rung isn't the one who rings. The first row isn't printed,
+  // so it takes no letter.
+  ann = """
+    {export_headings}2026-12-25 10:00,out,0113 496 0958,5
+    2026-12-31 23:55,in,0161 496 0958,20
+    2026-12-31 23:50,out,020 7946 0958,10
+
+    """
+  options = "--phone Ann=ann.csv --night 2026-12-31 --hide-numbers"
+  with_phones(ann, "", () => {
+    printed = run_command("{options} --print log").stdout
+    expect printed
+      == log_headings + on_the_eve(["23:50:00,Ann,No. 0958,10", "23:55:00,No. 0958 (b),Ann,20"])
+    expect run_command("{options} --print advice").stdout.contains("Does not spread.")
+
+    product = each("packet", "advice")
+    expect run_command("{options} --print {product}").stdout
+      == run_command("- --print {product}", input: printed).stdout
+  })
+}
