@@ -13,7 +13,8 @@ from datetime import date, datetime, time, timedelta
 
 NIGHT = date(2026, 12, 31)
 ZONES = {"Z": 0, "+00:00": 0, "-05:00": -300, "+13:30": 810}
-BOOK = [("01 11", "ANN"), ("02 22", "Bob"), ("+44 2 22", "BOB"), ("03 33", 'Cy "J", Jr.')]
+BOOK = [("01 11", "ANN"), ("02 22", "Bob"), ("+44 2 22", "BOB"), ("03 33", 'Cy "J", Jr.'),
+        ("05 55", "15550100958")]
 
 # Each person's ways of being written in a cell, and what each prints as if it's met first.
 SPELLINGS = {
@@ -22,8 +23,12 @@ SPELLINGS = {
     "cy": {'cy  "j", jr.': 'cy "j", jr.', "0.3.3.3": None},
     "unlisted": {"04 44": "04 44", "\u200e 04-44": "04-44"},
     "withheld": {"": "Withheld", "WITHHELD": "WITHHELD"},
+    "stranger": {"020 7946 0958": "020 7946 0958", "\u202a020-7946-0958": "020-7946-0958"},
+    "lookalike": {"+1 (555) 010-09.58": "+1 (555) 010-09.58", "05 55": None},
+    "namesake": {"no.  0958": "no. 0958"},
 }
-BOOK_SPELLINGS = {"ann": "ANN", "bob": "Bob", "cy": 'Cy "J", Jr.'}
+BOOK_SPELLINGS = {"ann": "ANN", "bob": "Bob", "cy": 'Cy "J", Jr.', "lookalike": "15550100958"}
+LAST_FOUR = {"stranger": "0958", "lookalike": "0958"}  # Those who go by a number that's any longer.
 
 
 @dataclass(eq=False)
@@ -60,7 +65,7 @@ def draw_export(rng, owner, owners, has_zones):
     """Rows crowd around midnight and the two noons, so that many tie or nearly pair."""
     rows = []
     for _ in range(rng.choice([0, 3, 12, 60])):
-        other = rng.choice(owners * 3 + list(SPELLINGS))
+        other = rng.choice(owners * 5 + list(SPELLINGS))
         at = datetime(2027, 1, 1) + timedelta(
             hours=rng.choice([-12, 0, 12]), seconds=20 * rng.randint(-4, 4) + rng.choice([0, 0, 0.5]))
         direction = rng.choice(["out", "Outgoing", "OUT", "in", "Incoming", "missed", "Rejected"])
@@ -79,7 +84,17 @@ def own_order(rows):
     return rows
 
 
-def model(phones, night):
+def hidden(names, calls):
+    cast = list(dict.fromkeys(person for row in calls for person in row.line()))
+    shown = {person: names[person] for person in cast if person not in LAST_FOUR}
+    for person in cast:
+        if person in LAST_FOUR:
+            choices = (f"No. {LAST_FOUR[person]}{letter}" for letter in ("", " (b)", " (c)"))
+            shown[person] = next(name for name in choices if name.lower() not in map(str.lower, shown.values()))
+    return shown
+
+
+def model(phones, night, hides_numbers):
     """Returns the log and the counts. A phone is its owner, how they're written, and its rows."""
     names = {owner: SPELLINGS[owner][who] for owner, who, _ in phones if SPELLINGS[owner][who]}
     names = BOOK_SPELLINGS | names
@@ -102,6 +117,8 @@ def model(phones, night):
     if night:
         noon = datetime.combine(night, time(12))
         calls = [row for row in kept if noon <= row.clock() < noon + timedelta(days=1)]
+    if hides_numbers:
+        names = hidden(names, calls)
     log = [("time", "caller", "callee", "seconds")] + [
         (row.time(), *(names[person] for person in row.line()),
          0 if row.direction.lower() in ("missed", "rejected") else row.seconds)
@@ -127,7 +144,7 @@ def run(*arguments, log=None):
 
 def check_family(seed):
     rng = random.Random(seed)
-    owners = rng.sample(["ann", "bob", "cy", "unlisted"], rng.randint(1, 4))
+    owners = rng.sample(["ann", "bob", "cy", "unlisted", "stranger"], rng.randint(1, 5))
     has_zones, night = rng.random() < 0.4, rng.choice([None, NIGHT])
     options, phones = ["--names", "book.csv"] + (["--night", str(night)] if night else []), []
     write("book.csv", as_csv([("number", "name")] + BOOK))
@@ -139,11 +156,37 @@ def check_family(seed):
         phones.append((owner, who, export))
         options += ["--phone", f"{who}={owner}.csv"]
 
-    log, summary = model(phones, night)
-    assert run(*options, "--print", "log") == (log, summary), seed
-    for product in ("packet", "advice") if seed % 10 == 0 else ():
-        from_log, _ = run("-", "--print", product, log=log)
-        assert run(*options, "--print", product) == (from_log, summary), seed
+    for hide in ([], ["--hide-numbers"]):
+        log, summary = model(phones, night, bool(hide))
+        assert run(*options, *hide, "--print", "log") == (log, summary), seed
+        for product in ("packet", "advice") if seed % 10 == 0 else ():
+            from_log, _ = run("-", "--print", product, log=log)
+            assert run(*options, *hide, "--print", product) == (from_log, summary), seed
+
+
+def check_nothing_leaks(seed):
+    """Whatever comes before each number's last four digits, the output is the very same."""
+    rng = random.Random(seed)
+    endings = [rng.choice(["0958", "0000"]) for _ in range(8)]
+    rows = [(f"2026-12-31 23:{rng.randrange(60):02}", rng.choice(["in", "out"]), rng.randrange(8),
+             rng.choice([0, 90])) for _ in range(30)]
+    outputs = []
+    for _ in range(2):
+        numbers = [f"{start}{rng.choice(' -.')}{ending}" for start, ending in zip(rng.sample(range(10**7), 8), endings)]
+        cells = [(at, direction, numbers[other], seconds) for at, direction, other, seconds in rows]
+        write("own.csv", as_csv([("time", "direction", "number", "seconds")] + cells))
+        write("book.csv", as_csv([("number", "name"), (numbers[1], "Ann"), (numbers[2], numbers[3])]))
+        options = ["--phone", f"{numbers[0]}=own.csv", "--names", "book.csv", "--hide-numbers"]
+        outputs.append([run(*options, "--print", product) for product in ("packet", "advice", "log")])
+    assert outputs[0] == outputs[1], seed
+
+
+def check_crowd(count):
+    """However many numbers end alike, they're told apart in good time."""
+    write("ann.csv", "time,direction,number,seconds\n"
+          + "".join(f"2026-12-31 23:00,in,{start}0958,9\n" for start in range(count)))
+    log, _ = run("--phone", "Ann=ann.csv", "--hide-numbers", "--print", "log")
+    assert len(set(log.splitlines())) == count + 1
 
 
 def check_flood(count, step):
@@ -158,5 +201,9 @@ def check_flood(count, step):
 for seed in range(400):
     check_family(seed)
 
+for seed in range(10):
+    check_nothing_leaks(seed)
+
+check_crowd(100_000)
 check_flood(100_000, timedelta(0))
 check_flood(100_000, timedelta(milliseconds=1))
