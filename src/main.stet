@@ -104,6 +104,11 @@ fn make(options: Options, text: Str) -> Text {
 
 // Returns what would be lost by saving over this text. Its headings may do for more than one kind.
 fn protected_kind(text: Str, is_new_log: Bool) -> sheet.Kind? {
+  claim (result is none)
+    == not (sheet.Kind.export.has_headings(text)
+      or sheet.Kind.book.has_headings(text)
+      or (sheet.Kind.log.has_headings(text) and not is_new_log))
+
   sheet.Kind.all.first_where(kind => kind.has_headings(text) and not (is_new_log and kind is :log))
 }
 
@@ -114,6 +119,12 @@ fn protected_kind_of_file(path: Path, is_new_log: Bool) -> sheet.Kind? {
 }
 
 fn save(options: Options, output: Str) {
+  claim before io.save_or_print(out, _) {
+    if out is some(path) {
+      any protected_kind_of_file(checked, _) returned none { checked.display() == path.display() }
+    }
+  }
+
   is_new_log = options.is_invented() and options.print is :log
   if options.out is some(out) and protected_kind_of_file(out.path(), is_new_log) is some(kind) {
     fail Failure.would_overwrite(kind)
