@@ -44,6 +44,9 @@ or a note of several lines is a mistake in the log.
 It exits with 1 for a mistake in a file, 2 for a wrong option or a file that can't be read, and 3 if
 the output can't be written.
 
+`--out` never overwrites an export or an address book, and only an invented log may replace a log. It
+goes by the file's headings, and exits with 2.
+
 Names are always set at the same size, and a crowded night makes a larger packet, so zoom in or print
 it big. 10,000 calls take a few seconds, and make about 20 MB.
 
@@ -76,6 +79,16 @@ warnings name their file, and then a line on standard error says what became of 
 
     callers: rows 9, calls 5, seen twice 3, other nights 1
 
+### Keeping numbers off the poster
+    out/callers --phone Ann=ann.csv --names book.csv --hide-numbers -o hall.svg
+
+With `--hide-numbers`, which needs `--phone`, 020 7946 0958 is printed as `No. 0958` in the packet,
+the advice and the log. That includes a phone's owner, and a name in the book that's itself a number.
+Names, numbers of four digits or fewer, `--town` and standard error are left as they are.
+
+If two people's numbers end alike, the one who comes second in the log is `No. 0958 (b)`, so that
+they're still two people. A number gets a letter too if someone is really named No. 0958.
+
 ## Limits
 - A log with no dates is taken to last under a day, and to begin after its longest lull. So 06:00,
   07:00, 22:00 begins at 22:00. Give dates if that's wrong.
@@ -85,6 +98,8 @@ warnings name their file, and then a line on standard error says what became of 
 - Phones' calls at the same time go by the order of the kept rows' `--phone` options, and then by
   that phone's own order, which may be newest first. That may not be the order in which they were made.
 - 07700 900123 and +44 7700 900123 are two people, unless the address book gives both one name.
+- `--hide-numbers` hides only what counts as a number. 07700/900123 and 020 7946 0958 x12 are names,
+  so they're printed in full.
 
 ## What's proved, and what's only tested
 **Proved,** for any log or export that's accepted: as many calls or rows are read as it has lines
@@ -97,6 +112,14 @@ after the headings, leaving out blank ones.
   another night. The three counts are exact, and add up to the number of rows.
 - A night runs from noon up to the next noon, by the clock as written. With no night given, a row is
   left out only if the incoming row that it paired with is kept.
+
+**Proved,** for any list of people that `--hide-numbers` is given:
+- A number of five digits or more gets a name that begins with `No. ` and its last four. Everyone
+  else's name stays as it is, and no two people become one.
+- Changing any such numbers for others with the same last four digits changes none of those names.
+
+Telling a number from a name, finding its digits, and handing over everyone who's in the log are
+only tested.
 
 **Proved,** for any list of calls:
 - Putting calls in order loses none, and goes by their time to the millisecond. Calls that are
@@ -116,18 +139,22 @@ after the headings, leaving out blank ones.
   person's count of greetings passed on, and of calls from which nothing grew, is exact. Whoever is
   picked from such a list is named most often in it.
 
-The proofs in those two lists begin with rows or calls that have been read, and stop at those lists
-and figures. They say nothing about how one step is handed to the next, where anything is drawn, or
-what's printed.
+The proofs in those three lists begin with rows, people or calls that have been read, and stop at
+those lists and figures. They say nothing about how one step is handed to the next, where anything is
+drawn, or what's printed.
+
+**Proved,** of `--out`: the output is saved only after a check of that file has passed, and text with
+the headings of an export or an address book never passes. Reading the file for that check, and
+recognizing its headings, are only tested.
 
 **Checked on every run:** the layout has exactly one cord and one tip for each call.
 
 **Only tested:**
-- Reading each row, giving the line of a bad one, the warnings, and refusing to overwrite a log, an
-  export or an address book.
+- Reading each row, giving the line of a bad one, the warnings, and when a log may be overwritten.
 - Who's who on the phones, the order of their calls, and printing their log and counts.
   test/families.py compares those and the pairs with a slow model, and checks that the printed log
-  makes the same packet and advice.
+  makes the same packet and advice, with numbers hidden or not. It also checks that a hidden number's
+  other digits change nothing in the packet, the advice or the log.
 - The advice's other counts, and its names and wording. Every word is compared with a slow model.
 - All the layout and drawing. test/read_back.py reads finished packets of up to 10,000 calls, and
   compares them with their logs. It checks that:
