@@ -102,50 +102,49 @@ they're still two people. A number gets a letter too if someone is really named 
   so they're printed in full.
 
 ## What's proved, and what's only tested
-**Proved,** for any log or export that's accepted: as many calls or rows are read as it has lines
+Each proof covers one step, such as pairing rows or finding the longest chain. Handing one step's
+answer to the next, and drawing or printing it, are only tested.
+
+**Proved,** of reading: a log or an export that's accepted gives as many calls or rows as it has lines
 after the headings, leaving out blank ones.
 
-**Proved,** for any list of phones' rows:
+**Proved,** of the phones' rows:
 - No row pairs twice. A pair is an outgoing and an incoming row with the same caller and callee, at
-  most 60 seconds apart. That every pair is found, and the closest first, is only tested.
+  most 60 seconds apart. Measuring the time between rows, finding every pair, and taking the closest
+  first are only tested.
 - Every row is exactly one of these: a call that's kept, the outgoing half of a pair, or a call on
   another night. The three counts are exact, and add up to the number of rows.
 - A night runs from noon up to the next noon, by the clock as written. With no night given, a row is
   left out only if the incoming row that it paired with is kept.
 
-**Proved,** for any list of people that `--hide-numbers` is given:
-- A number of five digits or more gets a name that begins with `No. ` and its last four. Everyone
-  else's name stays as it is, and no two people become one.
-- Changing any such numbers for others with the same last four digits changes none of those names.
+**Proved,** of `--hide-numbers`:
+- A number of five digits or more gets a name that begins with `No. ` and its last four. Its other
+  digits make no difference to anyone's name.
+- Everyone else's name stays as it is, and no two people become one.
 
-Telling a number from a name, finding its digits, and handing over everyone who's in the log are
-only tested.
+Telling a number from a name, and finding its digits, are only tested. A number that's taken for a
+name is printed in full (see Limits).
 
-**Proved,** for any list of calls:
+**Proved,** of the calls:
 - Putting calls in order loses none, and goes by their time to the millisecond. Calls that are
-  newest first are turned exactly upside down, and any others keep ties in their rows' order. The
-  second that's picked to begin a night with no dates ends its longest lull.
-- The call that's found for another to sprout from is the last one that its caller answered, and
-  none is found only if there was none.
-- One person's calls to one number make a spear of asparagus exactly if there are six or more, and
-  more than half went unanswered. The spear has them all.
-- Every other call is listed once, under the call that it sprouts from, or as a new plant if there's
-  none.
-- A call is classed as a bud exactly if it was unanswered, and as open or gilded exactly if it was
-  answered between midnight and noon or ran over midnight.
-- The length worked out for a leaf is never less for a longer conversation. Doubling one of between
-  30 seconds and an hour always makes it greater.
-- The longest chain, conversation and spear that are found for the advice are the longest. Each
-  person's count of greetings passed on, and of calls from which nothing grew, is exact. Whoever is
-  picked from such a list is named most often in it.
+  newest first are turned exactly upside down, and any others keep ties in their rows' order. A night
+  with no dates begins after its longest lull.
+- One person's calls to another make a spear of asparagus exactly if there are six or more, and more
+  than half went unanswered. The spear has them all.
+- Every other call sprouts just once, from the last call that its caller answered. If there was none,
+  it starts a new plant.
+- A call is a bud exactly if it was unanswered. It's open or gilded exactly if it was answered between
+  midnight and noon, or ran over midnight.
+- A longer conversation never has a shorter leaf. Doubling one of between 30 seconds and an hour
+  always makes its leaf longer.
+- The chain, conversation and spear that are picked for the advice are the longest.
+- Each person's count of greetings passed on, and of calls from which nothing grew, is exact. The
+  person who's picked for each has the highest count.
 
-The proofs in those three lists begin with rows, people or calls that have been read, and stop at
-those lists and figures. They say nothing about how one step is handed to the next, where anything is
-drawn, or what's printed.
-
-**Proved,** of `--out`: the output is saved only after a check of that file has passed, and text with
-the headings of an export or an address book never passes. Reading the file for that check, and
-recognizing its headings, are only tested.
+**Proved,** of `--out`: the file is always checked before it's replaced, and the check refuses text
+that's recognized as an export or an address book. Reading the file and recognizing its headings are
+only tested. Today that misses a file in UTF-16, with CR line endings, or with a misplaced quote in its
+headings, so such a file is overwritten (see REVIEWS.md).
 
 **Checked on every run:** the layout has exactly one cord and one tip for each call.
 
