@@ -57,3 +57,47 @@ Each of these follows the rules as they're written, and gives no warning.
    there's a chain. A log of 06:00, 07:00 and 22:00 with no dates "Germinates at 10:00 p.m."
 7. **Should a file that only resembles an export be safe from `--out`?** One with a title or `sep=,`
    above its headings is overwritten.
+
+## 2027-01-06, of f5bc216
+I found no new bug. The one above is still there. These were tried on the built program:
+- Byte-order marks, odd line endings, a log joined to itself, leap seconds, mixed zones, and markup,
+  control characters and noncharacters in names and `--town`. Every packet was well-formed XML.
+- 2,016 logs, exports and books, with varied separators, quotes and first lines, each given as its own
+  `--out`. None was lost. Outputs that can't be written exit 3.
+- 2,000 drawn exports with invisible characters, quotes and separators in their names. 616 were
+  refused, and each of the rest printed a log that made the very same packet, with numbers hidden or not.
+- Packets in Chromium, with right-to-left names, emoji, only asparagus, and up to 10,000 calls. The
+  largest opens in 14 s, and its roots are discolored only when it's shrunk to fit the window. There
+  were no fonts here for Chinese, Thai or Indian scripts.
+- Pointing at the middle of each tip and plug in four packets. Each gives its own call, except for
+  asparagus scales, which overlap.
+- 10,000 separate plants (4 s), 1,666 spears, a family's year of 40,000 calls (5 s), names of 100,000
+  letters, the extreme seeds, and `--calls` from 0 to 40.
+
+### For the owner to decide
+These follow the rules as they're written too, and give no warning. The numbers go on from above.
+
+8. **Should a forgotten `-` be caught?** `callers --town Home -o mine.svg < mine.csv` ignores the log,
+   and draws an invented night under your town's name. `callers --print log -o mine.csv < mine.csv`
+   replaces your real log with the invented one. Both exit 0.
+9. **Should one phone's clock be able to overrule the order on another?** Bob's export has:
+
+       2026-12-31 23:52:00,in,Ann,15
+       2026-12-31 23:52:20,out,Cy,60
+
+   By itself, that gives a chain from Ann to Cy. Add Cy's phone, which is 25 seconds slow and has
+   `2026-12-31 23:51:55,in,Bob,60`. Now Bob rings Cy before Ann rings him, and the advice is "Does not
+   spread." README.md's limits mention only ties, and clocks that are over 60 seconds apart.
+10. **Should a quick redial be paired in order, and not by closeness?** Ann rings Bob at 23:50:00 and
+    23:50:50. His clock is 30 seconds fast, so he has them at 23:50:30 and 23:51:20. Her second row
+    pairs with his first, and two calls make three cords.
+11. **Should a chain end in a call that nobody answered?** `23:50,Ann,Bob,5` and `23:51,Bob,Cy,0` give
+    "No greeting was passed on", and then "The longest chain runs from Ann to Cy."
+12. **Should a row that's in an export twice get a warning?** It makes two cords, as it would if two
+    overlapping exports were pasted together.
+13. **Should the hour that comes twice get a warning, in an export with no zones?** On the night when
+    the clocks go back, Ann rings Bob at 01:50, and 20 minutes later he rings Cy at 01:10. The advice
+    is "Sown when Bob rang Cy", and "Does not spread."
+
+One more case for question 1: a number that's dialed with a PIN, as in `0800 123456,,4321#`, counts as
+a name. So `--hide-numbers` prints it in full, with the PIN.
