@@ -96,6 +96,38 @@ test "any other file is replaced" with scenarios {
   })
 }
 
+const not_ours = "callers: --out would overwrite a file that isn't a packet or advice\n"
+
+test "a file is kept even if it can't be read as an export or an address book" with scenarios {
+  kept = each(
+    concat(["time,direction,number,seconds\r2026-12-31 23:50,out,020 7946 0958,15\r"]),
+    concat([[0xff, 0xfe], ann_calls_bob.bytes.flat_map(byte => concat([[byte, 0]]))]),
+    concat(["sep=,\n", ann_calls_bob]),
+    concat(["\"time\", \"direction\", \"number\", \"seconds\"\n"]),
+    concat(["time,direction,number\n2026-12-31 23:50,out,Bob\n"]),
+    concat(["number,name,\"note\n01,Bob,\n"]),
+    concat([
+      "<svg xmlns=\"http://www.w3.org/2000/svg\" width=\"10\" height=\"10\">\n",
+      "<title>Our crest</title><circle r=\"4\"/></svg>\n",
+    ]),
+  )
+
+  with_tool(() => {
+    write_file("kept", kept)
+    expect run_command("{each("", "--print log")} -o kept")
+      == CommandResult { exit_code: 2, stderr: not_ours }
+    expect read_file_bytes("kept") == kept
+  })
+}
+
+test "a log isn't replaced by an invented one when the - is forgotten" with scenarios {
+  with_tool(() => {
+    expect run_command("--print log -o night.csv", input: small_log)
+      == CommandResult { exit_code: 2, stderr: "callers: --out would overwrite the log\n" }
+    expect run_command("night.csv --print log") == CommandResult { stdout: small_log }
+  })
+}
+
 test "ditto marks don't swallow calls" with scenarios {
   (rows, line) = each(
     ("23:50,Ann,Bob,60,party\n23:51,Bob,Cy,60,\"\n23:52,Cy,Di,0,\"\n", 3),
