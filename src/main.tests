@@ -128,6 +128,35 @@ test "a log isn't replaced by an invented one when the - is forgotten" with scen
   })
 }
 
+test "no command replaces a file that it didn't make" (first: u8, rest: List<u8>, product: Product)
+    with scenarios {
+  kept = concat([[first], rest])
+  source = each("--calls 2", "-", "night.csv", "--phone Ann=ann.csv")
+  with_phones(ann_calls_bob, "", () => {
+    write_file("kept", kept)
+    outcome = run_command("{source} --print {product.name} -o kept", input: small_log)
+    expect read_file_bytes("kept") == kept
+    expect outcome.exit_code == 2 and outcome.stdout == "" and outcome.stderr.ends_with(not_ours)
+  })
+}
+
+test "a file is kept if it differs anywhere in its opening" (place: u16) with scenarios {
+  (options, last_words) = each(
+    ("--calls 0", "</title>"),
+    ("--calls 0 --print advice", "anybody."),
+    ("night.csv --print advice", "Sown when "),
+  )
+
+  with_tool(() => {
+    made = run_command(options).stdout
+    at = Int(place) % (made.cut_text(last_words).0.size + last_words.size)
+    kept = "{made[..at]}?{made[at + 1..]}"
+    write_file("kept", kept)
+    expect run_command("{options} -o kept") == CommandResult { exit_code: 2, stderr: not_ours }
+    expect read_file("kept") == kept
+  })
+}
+
 test "ditto marks don't swallow calls" with scenarios {
   (rows, line) = each(
     ("23:50,Ann,Bob,60,party\n23:51,Bob,Cy,60,\"\n23:52,Cy,Di,0,\"\n", 3),
