@@ -25,7 +25,7 @@
 12. The log that's printed from phones, given back as LOG, makes the very same packet and advice.
 13. With `--hide-numbers`, the packet, the advice and the printed log give away no more than the last
     four digits of any number.
-14. `--out` never overwrites an export or an address book.
+14. `--out` never destroys anything but an earlier packet or earlier advice.
 
 ## Other rules that a user would notice
 - A call is received when it starts, and only if it's answered. Nothing sprouts from a bud.
@@ -64,9 +64,13 @@
 - The same log, or the same seed and number of calls, always makes the same packet.
 - In a length such as `3:20` or `1:03:20`, the first part may be any size, as in `75:00`. Each part
   after it has two digits, and is under 60.
-- `--out` refuses to overwrite any file that begins with the headings of a log, an export or an
-  address book. Only an invented log may replace a log, and not one whose headings would also do for
-  an export or an address book. A log made from phones isn't invented.
+- `--out` may replace a file only if it has no bytes, or begins as a packet or advice does. That's up
+  to the end of a packet's `<title>`, or the advice's "Sown when" or "Nobody rang anybody.", with any
+  figures.
+- A file that begins with the headings of a log, an export or an address book is always refused, and
+  by that name. If they'd do for several, it's the first of those, but an invented log names the export
+  or the book.
+- Any other file that can't be read or written exits 3.
 
 ### Phones
 - Exports and address books are read by a log's rules, and `when` and `duration` serve as headings

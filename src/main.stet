@@ -6,6 +6,7 @@ import time
 import ./advice
 import ./botany
 import ./log
+import ./openings
 import ./packet
 import ./people { Label }
 import ./phones
@@ -50,11 +51,14 @@ type Product = packet | advice | log
 
 fn Options.is_invented(self) -> Bool { @log is none and @phones.is_empty() }
 
+// What would be lost by saving over a file.
+type Loss = sheet(sheet.Kind) | other_file
+
 type Failure =
   | bad_log(sheet.BadLog)
   | bad_phones(phones.Refusal)
   | read_failed(Text)
-  | would_overwrite(sheet.Kind)
+  | would_overwrite(Loss)
   | write_failed(Text)
 
 fn load(file: cli.File) -> phones.File {
@@ -102,35 +106,58 @@ fn make(options: Options, text: Str) -> Text {
   }
 }
 
-// Returns what would be lost by saving over this text. Its headings may do for more than one kind.
-fn protected_kind(text: Str, is_new_log: Bool) -> sheet.Kind? {
+// `is_new_log` only chooses what to call a file whose headings would do for more than one kind.
+fn loss_of_text(text: Str, is_new_log: Bool) -> Loss? {
   claim (result is none)
-    == not (sheet.Kind.export.has_headings(text)
-      or sheet.Kind.book.has_headings(text)
-      or (sheet.Kind.log.has_headings(text) and not is_new_log))
+    == ((text.is_empty() or openings.is_packet_or_advice(text))
+      and not sheet.Kind.log.has_headings(text)
+      and not sheet.Kind.export.has_headings(text)
+      and not sheet.Kind.book.has_headings(text))
 
-  sheet.Kind.all.first_where(kind => kind.has_headings(text) and not (is_new_log and kind is :log))
+  kinds = sheet.Kind.all.filter(kind => kind.has_headings(text))
+  if is_new_log and kinds is [:log, other, ..] { return :sheet(other) }
+  if kinds.first() is some(kind) { return :sheet(kind) }
+  if text.is_empty() or openings.is_packet_or_advice(text) { none } else { :other_file }
 }
 
+// These look like files when the shell redirects them, but saving only adds to them.
+const streams: List<Text> = [
+  "/dev/stdout", "/dev/fd/1", "/proc/self/fd/1", "/dev/stderr", "/dev/fd/2", "/proc/self/fd/2",
+]
+
 // This goes by what the file holds, since a pipe doesn't show which file it came from.
-fn protected_kind_of_file(path: Path, is_new_log: Bool) -> sheet.Kind? {
+fn loss_of_file(path: Path, is_new_log: Bool) -> Loss? {
   if io.stat(path)?.kind != :file { return none }
-  protected_kind(io.read(path).utf8_lossy(), is_new_log)
+  loss = try loss_of_text(io.read(path).utf8_lossy(), is_new_log)
+  if loss is :other_file and streams.has(path.display()) { none } else { loss }
+}
+
+type GivenUp {}
+
+// Fails as saving would, in a place that can't be written. The save is given up as soon as it has
+// begun, which leaves the file as it was.
+fn check_writable(path: Path) {
+  io.save_or_print(path, _ => fail GivenUp {}) catch GivenUp(_) {}
+}
+
+fn write(out: Path?, output: Str) { io.save_or_print(out, add => add(output)) }
+
+claim never uses files except [files.read, check_writable, write]
+
+claim before write(out, _) {
+  if out is some(path) {
+    any loss_of_file(checked, _) returned none { checked.display() == path.display() }
+  }
 }
 
 fn save(options: Options, output: Str) {
-  claim before io.save_or_print(out, _) {
-    if out is some(path) {
-      any protected_kind_of_file(checked, _) returned none { checked.display() == path.display() }
-    }
-  }
-
   is_new_log = options.is_invented() and options.print is :log
-  if options.out is some(out) and protected_kind_of_file(out.path(), is_new_log) is some(kind) {
-    fail Failure.would_overwrite(kind)
+  if options.out is some(out) and loss_of_file(out.path(), is_new_log) is some(loss) {
+    if loss is :other_file { check_writable(out.path()) }
+    fail Failure.would_overwrite(loss)
   }
 
-  io.save_or_print(options.out?.path(), add => add(output))
+  write(options.out?.path(), output)
 }
 
 fn run(options: Options) {
@@ -150,7 +177,9 @@ fn main() -> u8 {
       :bad_phones(:bad_file(name, bad)) => report_error(1, "{name}: line {bad.line}: {bad.problem}")
       :bad_phones(:two_phones(name)) => report_error(2, "there's more than one --phone for {name}")
       :read_failed(message) => report_error(2, message)
-      :would_overwrite(kind) => report_error(2, "--out would overwrite the {kind.noun}")
+      :would_overwrite(:sheet(kind)) => report_error(2, "--out would overwrite the {kind.noun}")
+      :would_overwrite(:other_file) =>
+        report_error(2, "--out would overwrite a file that isn't a packet or advice")
       :write_failed(message) => report_error(3, message)
     }
   }

@@ -1,4 +1,5 @@
 // These tests run the real main on a simulated machine.
+import file_details
 import server/scenarios { CommandResult, read_file, read_file_bytes, run_command, write_file }
 
 const small_log = "time,caller,callee,seconds\n23:52,Ann,Bob,60\n00:01,Bob,Cy,0\n"
@@ -64,6 +65,7 @@ test "no packet or advice takes the place of a log, whatever was read" with scen
     concat(["\u{feff}\r\n\"To\";Note;WHEN; From\r\nBob;;23:52;Ann\r\n"]),
     concat(["time\tfrom\tto\n23:52\tZo", [0xeb], "\tBob\nnot a row\n"]),
     concat(["time,from,to,\"long\nnote\"\n23:52,Ann,Bob,\n"]),
+    concat(["Lies dormant. Nobody rang anybody.,time,from,to\n,23:52,Ann,Bob\n"]),
   )
 
   source = each("", "-", "night.csv")
@@ -76,23 +78,41 @@ test "no packet or advice takes the place of a log, whatever was read" with scen
   })
 }
 
-test "a log isn't replaced by a part of itself, but an invented one can be made again"
+test "a log isn't replaced by a part of itself, and an invented one isn't made again"
     with scenarios {
   with_tool(() => {
     expect run_command("- --print log -o night.csv", input: "time,caller,callee\n").exit_code == 2
     expect read_file("night.csv") == small_log
-    expect run_command("--print log -o night.csv") == CommandResult {}
-    expect read_file("night.csv") == run_command("--print log").stdout
+    expect run_command("--print log -o invented.csv") == CommandResult {}
+    expect run_command("--seed 7 --print log -o invented.csv").exit_code == 2
+    expect read_file("invented.csv") == run_command("--print log").stdout
   })
 }
 
-test "any other file is replaced" with scenarios {
+test "an empty file, a packet or advice is replaced" with scenarios {
   with_tool(() => {
     packet = run_command("night.csv").stdout
     advice = run_command("night.csv --print advice").stdout
-    write_file("out", each("", "time,place\n", "\"", "{packet}", "{advice}"))
-    expect run_command("night.csv -o out") == CommandResult {}
-    expect read_file("out") == packet
+    write_file("out", each("", "{packet}", "{advice}", "Lies dormant. Nobody rang anybody.\n"))
+    options = "{each("night.csv", "--calls 2")} --print {each(Product.all).name}"
+    expect run_command("{options} -o out") == CommandResult {}
+    expect read_file("out") == run_command(options).stdout
+  })
+}
+
+test "a file that can't be written is the output's fault, unless it has a log's headings"
+    with scenarios {
+  (kept, exit_code) = each(("Buy milk\n", 3), (small_log, 2))
+  with_tool(() => {
+    write_file("locked/kept", kept)
+    if each(true, false) {
+      file_details.chmod("locked/kept", 0o444)
+    } else {
+      file_details.chmod("locked", 0o555)
+    }
+
+    expect run_command("night.csv -o locked/kept").exit_code == exit_code
+    expect read_file("locked/kept") == kept
   })
 }
 

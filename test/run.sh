@@ -28,6 +28,8 @@ ln -s night.csv link.csv
 expect_exit 2 "$PROGRAM" night.csv -o link.csv
 expect_exit 2 "$PROGRAM" - -o night.csv < night.csv
 expect_text err 'would overwrite the log'
+expect_exit 2 "$PROGRAM" --print log -o night.csv < night.csv
+expect_text err 'would overwrite the log'
 cmp night.csv original.csv
 
 # An export is safe even from an invented log, which can still go to a new file or a stream.
@@ -43,6 +45,26 @@ cmp out invented.csv
 
 expect_exit 0 "$PROGRAM" - -o packet.svg < night.csv
 expect_text packet.svg 'Ann to Bob at 11:52 p.m.'
+
+# Any other file is kept, by whatever name, and nothing is left beside it.
+mkdir notes
+echo 'Buy milk' > notes/list
+ln -s notes/list soft
+ln notes/list hard
+for name in notes/list soft hard; do
+  expect_exit 2 "$PROGRAM" -o "$name"
+  expect_text err "would overwrite a file that isn't a packet or advice"
+  echo 'Buy milk' | cmp - "$name"
+done
+[ "$(ls -A notes)" = list ]
+
+# A stream is added to, even when it leads to such a file.
+for name in /dev/stdout /dev/fd/1 /proc/self/fd/1 /dev/stderr /dev/fd/2 /proc/self/fd/2; do
+  cp notes/list added
+  "$PROGRAM" --print log -o "$name" >> added 2>&1
+  cat notes/list invented.csv | cmp - added
+done
+expect_exit 0 "$PROGRAM" -o /dev/null
 
 # A place that can't be written is the output's fault, whether the log is read or invented.
 ln -s loop loop
