@@ -745,3 +745,57 @@ test "two strangers whose numbers end alike are still two people" with scenarios
       == run_command("- --print {product}", input: printed).stdout
   })
 }
+
+test "a name that holds six digits or more is ex-directory" with scenarios {
+  ann = on_the_eve([
+    "23:00,out,07700/900123,5",
+    "23:01,out,\"0800 123456,,4321#\",5",
+    "23:02,out,07700\u{2011}900124,5",
+    "23:03,out,٠٧٧٠٠٩٠٠١٢٥,5",
+    "23:04,out,020 7946 0958,5",
+    "23:05,out,020 7946 0958 x12,5",
+    "23:06,out,Bus 12345,5",
+    "23:07,out,Flat 12 at 1066,5",
+    "23:08,out,07700/900123,5",
+    "23:09,out,'+447700900963,5",
+  ])
+  calls = on_the_eve([
+    "23:00:00,Ann,Ex-directory,5",
+    "23:01:00,Ann,Ex-directory (b),5",
+    "23:02:00,Ann,Ex-directory (c),5",
+    "23:03:00,Ann,Ex-directory (d),5",
+    "23:04:00,Ann,No. 0958,5",
+    "23:05:00,Ann,Ex-directory (e),5",
+    "23:06:00,Ann,Bus 12345,5",
+    "23:07:00,Ann,Ex-directory (f),5",
+    "23:08:00,Ann,Ex-directory,5",
+    "23:09:00,Ann,Ex-directory (g),5",
+  ])
+  with_phones(export_headings + ann, "", () => {
+    expect run_command("--phone Ann=ann.csv --hide-numbers --print log")
+      == CommandResult { stdout: log_headings + calls, stderr: counts_of_one_phone(10) }
+    expect run_command("--phone Ann=ann.csv --hide-numbers").stdout
+      .contains(">Do not plant near Ex-directory.<")
+  })
+}
+
+test "so is an owner or a name in the book, and a real name is passed over" with scenarios {
+  cy = on_the_eve(["23:50,in,EX-DIRECTORY,30", "23:55,out,020 7946 0321,20"])
+  options = "--phone tel:+447700900965=cy.csv --names book.csv"
+  with_tool(() => {
+    write_file("cy.csv", export_headings + cy)
+    write_file("book.csv", "number,name\n020 7946 0321,Plumber 020 7946 0321\n")
+    expect run_command("{options} --hide-numbers --print advice") == CommandResult {
+      stdout: """
+        Germinates at 11:50 p.m. Sown when EX-DIRECTORY rang Ex-directory (b) on 31 December 2026.
+        Spreads by Ex-directory (b). Ex-directory (b) made the only call that passed a greeting on.
+        Grows to 2 calls. The longest chain runs from EX-DIRECTORY to Ex-directory (c).
+        Shy to flower. No call was answered between midnight and noon.
+        Foliage is compact. EX-DIRECTORY kept Ex-directory (b) for 30 seconds.
+        Do not plant near Ex-directory (c). Ex-directory (c) answered 1 call from which nothing grew.
+
+        """,
+      stderr: counts_of_one_phone(2),
+    }
+  })
+}
