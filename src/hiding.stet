@@ -110,6 +110,10 @@ spec fn end_alike(a: Str, b: Str) -> Bool {
     and first.last_bytes(4) == second.last_bytes(4)
 }
 
+spec fn is_ex_directory(name: Str) -> Bool {
+  people.digits_of(name) is none and name.char_list().count(c => unicode.is_digit(c)) >= 6
+}
+
 // Takes everyone who's in a log, and returns how each is to be printed.
 pub fn hide_numbers(names: [Text]) -> List<Text> {
   claim result.size == names.size
@@ -131,10 +135,16 @@ pub fn hide_numbers(names: [Text]) -> List<Text> {
   tell_apart(names.map(name => mask(name)))
 }
 
-// Any numbers may be changed for others with the same last four digits, and nobody could tell.
+// Any numbers may be changed for others with the same last four digits, and any names of six digits
+// or more for other such names, and nobody could tell.
 pub proof fn gives_away_only_last_four(names: [Text], others: [Text]) {
   require names.size == others.size
-  require every at in 0..names.size { names[at] == others[at] or end_alike(names[at], others[at]) }
+  require every at in 0..names.size {
+    names[at] == others[at]
+      or end_alike(names[at], others[at])
+      or (is_ex_directory(names[at]) and is_ex_directory(others[at]))
+  }
+
   claim if hide_numbers(names) returns shown {
     if hide_numbers(others) returns shown_for_others { shown == shown_for_others }
   }

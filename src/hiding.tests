@@ -20,3 +20,26 @@ test "the letters don't run out" {
   expect [25, 26, 27, 701, 702].map(at => shown[at])
     == ["z", "aa", "ab", "zz", "aaa"].map(suffix => "No. 0958 ({suffix})")
 }
+
+// What a name may be made of. The digits are ASCII, Arabic-Indic, Devanagari, wide and bold.
+const some_digits = "09٠٩०९０９𝟎𝟗"
+const other_chars = "/-\u{2011}\u{200b} #x²"
+
+fn drawn_name(picks: [u8]) -> Text {
+  chars = "{some_digits}{other_chars}".char_list()
+  picks.map(pick => "{chars[Int(pick) % chars.size]}").join("")
+}
+
+fn digits_on_show(name: Str) -> Int { name.char_list().count(c => some_digits.contains("{c}")) }
+
+test "nobody shows more than five digits, and no two people become one" (drawn: List<List<u8>>) {
+  names = drawn.map(picks => drawn_name(picks)) + ["ex-directory (B)", "No. 0909"]
+  shown = hide_numbers(names)
+  for at, name in shown {
+    expect digits_on_show(name) <= 5
+    for other in 0..at {
+      expect unicode.name_key(name) != unicode.name_key(shown[other])
+        or unicode.name_key(names[at]) == unicode.name_key(names[other])
+    }
+  }
+}
