@@ -1,9 +1,7 @@
 # Notes
 
 ## Open questions
-- How should `--hide-numbers` print two people whose numbers end in the same four digits? If both were
-  `No. 0958`, the log would make them one person, against rules 1, 2, 5 and 12. So for now the second
-  is `No. 0958 (b)`.
+None.
 
 ## Rules that must always hold
 1. Every call is exactly one cord, and I can follow it from its caller's jack, by way of the jack
@@ -26,6 +24,8 @@
 13. With `--hide-numbers`, the packet, the advice and the printed log give away no more than the last
     four digits of any number.
 14. `--out` never destroys anything but an earlier packet or earlier advice.
+15. With `--hide-numbers`, nobody's printed name holds more than five digits, and no two people become
+    one.
 
 ## Other rules that a user would notice
 - A call is received when it starts, and only if it's answered. Nothing sprouts from a bud.
@@ -91,7 +91,9 @@
 - The address book's warnings come before the exports'. They and the counts come only once every
   file is accepted, even if the output then can't be saved.
 - `--hide-numbers` prints a number of five digits or more as `No. ` and its last four, even if it's
-  a phone's owner or a name in the address book. Names, `--town` and standard error aren't hidden.
-- Hiding never makes two people one. Of numbers that end alike, the first in the printed log is
-  `No. 0958`, and the rest get `(b)` to `(z)`, then `(aa)` and so on. A number passes over anything
-  that's someone's real name. Only the people in the printed log count for this.
+  a phone's owner or a name in the address book. Anyone who counts as a name, and has six or more
+  decimal digits in all, of any script, is `Ex-directory`. Other names, `--town` and standard error
+  aren't hidden.
+- Of people who'd be hidden alike, the first in the printed log is `No. 0958` or `Ex-directory`, and the
+  rest get `(b)` to `(z)`, then `(aa)` and so on. They pass over anything that's someone's real name.
+  Only the people in the printed log count for this.

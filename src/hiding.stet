@@ -3,14 +3,19 @@ import unicode
 import ./people
 
 const digits_shown = 4
+const most_digits_in_name = 5
 
-// All that may be shown of someone. `is_hidden` is false for a name, or a number that's short
-// enough.
+// All that may be shown of someone. `is_hidden` is false if they have few enough digits.
 data Mask { text: Text, is_hidden: Bool }
 
 fn mask(name: Str) -> Mask {
-  if people.digits_of(name) is some(digits) and digits.size > digits_shown {
-    return Mask { text: "No. {digits.last_bytes(digits_shown)}", is_hidden: true }
+  if people.digits_of(name) is some(digits) {
+    if digits.size > digits_shown {
+      return Mask { text: "No. {digits.last_bytes(digits_shown)}", is_hidden: true }
+    }
+  } else if name.char_list().count(c => unicode.is_digit(c)) > most_digits_in_name {
+    // Its last four digits may be a PIN.
+    return Mask { text: "Ex-directory", is_hidden: true }
   }
 
   Mask { text: name, is_hidden: false }
@@ -43,7 +48,7 @@ fn Roster.add_unused(edit self, masked: Str) -> Text {
   }
 }
 
-// A log knows people only by their names, so a number gets a letter if it would otherwise be taken
+// A log knows people only by their names, so a mask gets a letter if it would otherwise be taken
 // for someone else.
 fn tell_apart(masks: [Mask]) -> List<Text> {
   claim result.size == masks.size
@@ -120,6 +125,8 @@ pub fn hide_numbers(names: [Text]) -> List<Text> {
   claim every at in 0..names.size {
     if people.digits_of(names[at]) is some(digits) and digits.size > 4 {
       result[at].starts_with("No. {digits.last_bytes(4)}")
+    } else if is_ex_directory(names[at]) {
+      result[at].starts_with("Ex-directory")
     } else {
       result[at] == names[at]
     }

@@ -14,6 +14,11 @@ test "a number passes over real names, wherever they come" {
     == ["No. 0958 (B)", "No. 0958 (c)", "No. 0958 (d)", "no. 0958"]
 }
 
+test "a name's digits are counted in all, in any script, but only decimal ones" {
+  expect hide_numbers(["1٢३４𝟓6", "1٢३４𝟓", "12345²", "Ex-directory 123456", "123456"])
+    == ["Ex-directory", "1٢३４𝟓", "12345²", "Ex-directory (b)", "No. 3456"]
+}
+
 test "the letters don't run out" {
   shown = hide_numbers(List.filled_by(703, at => "{at}0958"))
   expect Set.of(shown).size == 703

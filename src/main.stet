@@ -24,7 +24,7 @@ data Options {
   phones: List<(Label, cli.File)>,
   names: cli.File?,          // an address book for the phones, as a CSV of number and name
   night: time.Date?,         // keep only the phones' calls from noon on this date to the next noon
-  hide_numbers: Bool,        // print only the last four digits of the phones' numbers, as No. 0958
+  hide_numbers: Bool,        // print numbers as No. 0958, and names that hold one as Ex-directory
   out: cli.File?,            // save to this file, and don't print
   print: Product = :packet,  // what to make
   town: Text?,               // the name of the variety, to go under the title

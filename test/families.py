@@ -14,7 +14,7 @@ from datetime import date, datetime, time, timedelta
 NIGHT = date(2026, 12, 31)
 ZONES = {"Z": 0, "+00:00": 0, "-05:00": -300, "+13:30": 810}
 BOOK = [("01 11", "ANN"), ("02 22", "Bob"), ("+44 2 22", "BOB"), ("03 33", 'Cy "J", Jr.'),
-        ("05 55", "15550100958")]
+        ("05 55", "15550100958"), ("06 66", "tel:٠٧٧/900")]
 
 # Each person's ways of being written in a cell, and what each prints as if it's met first.
 SPELLINGS = {
@@ -26,9 +26,13 @@ SPELLINGS = {
     "stranger": {"020 7946 0958": "020 7946 0958", "\u202a020-7946-0958": "020-7946-0958"},
     "lookalike": {"+1 (555) 010-09.58": "+1 (555) 010-09.58", "05 55": None},
     "namesake": {"no.  0958": "no. 0958"},
+    "bank": {"0800 123456,,4321#": "0800 123456,,4321#"},
+    "plumber": {"TEL:٠٧٧/900": "TEL:٠٧٧/900", "06 66": None},
+    "recluse": {"EX-DIRECTORY": "EX-DIRECTORY"},
 }
-BOOK_SPELLINGS = {"ann": "ANN", "bob": "Bob", "cy": 'Cy "J", Jr.', "lookalike": "15550100958"}
-LAST_FOUR = {"stranger": "0958", "lookalike": "0958"}  # Those who go by a number that's any longer.
+BOOK_SPELLINGS = {"ann": "ANN", "bob": "Bob", "cy": 'Cy "J", Jr.', "lookalike": "15550100958",
+                  "plumber": "tel:٠٧٧/900"}
+MASKS = {"stranger": "No. 0958", "lookalike": "No. 0958", "bank": "Ex-directory", "plumber": "Ex-directory"}
 
 
 @dataclass(eq=False)
@@ -86,10 +90,10 @@ def own_order(rows):
 
 def hidden(names, calls):
     cast = list(dict.fromkeys(person for row in calls for person in row.line()))
-    shown = {person: names[person] for person in cast if person not in LAST_FOUR}
+    shown = {person: names[person] for person in cast if person not in MASKS}
     for person in cast:
-        if person in LAST_FOUR:
-            choices = (f"No. {LAST_FOUR[person]}{letter}" for letter in ("", " (b)", " (c)"))
+        if person in MASKS:
+            choices = (MASKS[person] + letter for letter in ("", " (b)", " (c)"))
             shown[person] = next(name for name in choices if name.lower() not in map(str.lower, shown.values()))
     return shown
 
@@ -144,7 +148,7 @@ def run(*arguments, log=None):
 
 def check_family(seed):
     rng = random.Random(seed)
-    owners = rng.sample(["ann", "bob", "cy", "unlisted", "stranger"], rng.randint(1, 5))
+    owners = rng.sample(["ann", "bob", "cy", "unlisted", "stranger", "plumber"], rng.randint(1, 5))
     has_zones, night = rng.random() < 0.4, rng.choice([None, NIGHT])
     options, phones = ["--names", "book.csv"] + (["--night", str(night)] if night else []), []
     write("book.csv", as_csv([("number", "name")] + BOOK))
