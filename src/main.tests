@@ -799,3 +799,15 @@ test "so is an owner or a name in the book, and a real name is passed over" with
     }
   })
 }
+
+test "one export isn't read as two people's phones, but a copy of it is" with scenarios {
+  export = export_headings + on_the_eve(["23:50,missed,Di,0"])
+  with_phones(export, export, () => {
+    write_file("cy.csv", export)
+    options = "--phone Ann=ann.csv --phone Cy=cy.csv --print log"
+    expect run_command("{options} --phone Bob={each("ann.csv", "./ann.csv")}")
+      == CommandResult { exit_code: 2, stderr: "callers: Ann and Bob have the same file\n" }
+    expect run_command("{options} --phone Bob=bob.csv").stdout
+      == log_headings + on_the_eve(["23:50:00,Di,Ann,0", "23:50:00,Di,Cy,0", "23:50:00,Di,Bob,0"])
+  })
+}
