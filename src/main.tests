@@ -811,3 +811,43 @@ test "one export isn't read as two people's phones, but a copy of it is" with sc
       == log_headings + on_the_eve(["23:50:00,Di,Ann,0", "23:50:00,Di,Cy,0", "23:50:00,Di,Bob,0"])
   })
 }
+
+table Route     | prefix: Str {
+  direct        | ""
+  dotted        | "./"
+  symbolic_link | "soft-"
+  hard_link     | "hard-"
+}
+
+type Export = a | b | c | d
+
+test "phones are refused exactly if a file comes twice, by whatever route" (
+  drawn: List<(Export, Route)>,
+) with scenarios {
+  var options = "--phone P0=a --print log", files: List<Export> = [:a], refusal: Text? = none
+  for (file, route) in drawn {
+    options.add(" --phone P{files.size}={route.prefix}{file.name}")
+    if refusal is none and files.find(file) is some(first) {
+      refusal = "callers: P{first} and P{files.size} have the same file\n"
+    }
+
+    files.push(file)
+  }
+
+  with_tool(() => {
+    paths: List<Path> = ["a", "b", "c", "d"]
+    for path in paths {
+      name = path.display()
+      write_file(name, ann_calls_bob)
+      file_details.make_symlink(path, "./soft-{name}")
+      file_details.make_hard_link(path, "./hard-{name}")
+    }
+
+    outcome = run_command(options)
+    if refusal is some(stderr) {
+      expect outcome == CommandResult { exit_code: 2, stderr }
+    } else {
+      expect outcome.exit_code == 0 and outcome.stdout.lines().size == 1 + files.size
+    }
+  })
+}
