@@ -26,6 +26,7 @@ None.
 14. `--out` never destroys anything but an earlier packet or earlier advice.
 15. With `--hide-numbers`, nobody's printed name holds more than five digits, and no two people become
     one.
+16. One file is never read as two people's phones.
 
 ## Other rules that a user would notice
 - A call is received when it starts, and only if it's answered. Nothing sprouts from a bud.
@@ -87,7 +88,9 @@ None.
 - The printed log has each fraction and zone just as the kept row wrote it.
 - A packet from phones has no variety name unless `--town` gives one.
 - Only the first fault is reported. The order is: the options, files that can't be read, the address
-  book, two phones for one person, and then each export from the top.
+  book, two phones for one person, one file for two phones, and then each export from the top.
+- "Ann and Bob have the same file" names the first phone that repeats a file, after the one that had it.
+  An owner who's given by number has the address book's name there.
 - The address book's warnings come before the exports'. They and the counts come only once every
   file is accepted, even if the output then can't be saved.
 - `--hide-numbers` prints a number of five digits or more as `No. ` and its last four, even if it's

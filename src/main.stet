@@ -61,15 +61,28 @@ type Failure =
   | would_overwrite(Loss)
   | write_failed(Text)
 
-fn load(file: cli.File) -> phones.File {
-  bytes = io.reader(file.path()).read_all() catch io.Error(e) { fail Failure.read_failed("{e}") }
-  phones.File { name: file.text(), bytes }
+// A file that an earlier phone has isn't read again, since a named pipe would wait forever.
+fn read_once(file: cli.File, earlier: [phones.Phone]) -> phones.File {
+  opened = io.open(file.path())
+  stat = opened.stat()
+  id = phones.FileId { device: stat.device, inode: stat.inode }
+  if earlier.first_where(phone => phone.export.id == id) is some(phone) { return phone.export }
+  phones.File { name: file.text(), id, bytes: opened.reader().read_all() }
+}
+
+fn load(file: cli.File, earlier: [phones.Phone]) -> phones.File {
+  read_once(file, earlier) catch io.Error(e) { fail Failure.read_failed("{e}") }
 }
 
 // The packet and the advice are made by reading this log, so it gives the same ones as a LOG.
 fn log_from_phones(options: Options) -> Text {
-  family = options.phones.map(((owner, file)) => phones.Phone { owner, export: load(file) })
-  book = options.names.map(load)
+  var family = List<phones.Phone>()
+  for (owner, file) in options.phones {
+    export = load(file, family)
+    family.push(phones.Phone { owner, export })
+  }
+
+  book = options.names.map(file => load(file, []))
   merged = phones.merge(family, book, options.night, options.hide_numbers) catch e {
     fail Failure.bad_phones(e)
   }
@@ -176,6 +189,8 @@ fn main() -> u8 {
       :bad_log(bad) => report_error(1, "line {bad.line}: {bad.problem}")
       :bad_phones(:bad_file(name, bad)) => report_error(1, "{name}: line {bad.line}: {bad.problem}")
       :bad_phones(:two_phones(name)) => report_error(2, "there's more than one --phone for {name}")
+      :bad_phones(:same_file(first, second)) =>
+        report_error(2, "{first} and {second} have the same file")
       :read_failed(message) => report_error(2, message)
       :would_overwrite(:sheet(kind)) => report_error(2, "--out would overwrite the {kind.noun}")
       :would_overwrite(:other_file) =>

@@ -851,3 +851,20 @@ test "phones are refused exactly if a file comes twice, by whatever route" (
     }
   })
 }
+
+test "a repeated file is reported after two phones for one person, and before any export"
+    with scenarios {
+  (options, exit_code, message) = each(
+    ("--phone Di=missing.csv", 2, "\"missing.csv\": no such file or folder"),
+    ("--names night.csv", 1, "night.csv: line 1: expected the headings number and name"),
+    ("--phone ANN=night.csv", 2, "there's more than one --phone for Ann"),
+    ("--hide-numbers", 2, "Bob and 07700900456 have the same file"),
+    ("--names book.csv", 2, "Bob and Cy have the same file"),
+  )
+
+  with_phones("not an export\n", export_headings, () => {
+    write_file("book.csv", "number,name\n07700 900456,Cy\n")
+    outcome = run_command("{both} --phone 07700900456=bob.csv {options}")
+    expect outcome.exit_code == exit_code and outcome.stderr == "callers: {message}\n"
+  })
+}

@@ -10,10 +10,13 @@ import ./pairing
 import ./people { Label, Listing, People }
 import ./sheet { BadLog, Sheet }
 
-pub data File { name: Text, bytes: List<u8> }
+// This is the same by whatever path or link a file is reached.
+pub data FileId { device: Int, inode: Int }
+
+pub data File { name: Text, id: FileId, bytes: List<u8> }
 pub data Phone { owner: Label, export: File }
 
-pub type Refusal = bad_file(Text, BadLog) | two_phones(Text)
+pub type Refusal = bad_file(Text, BadLog) | two_phones(Text) | same_file(Text, Text)
 
 // Each note is one line for standard error, and is safe to show on a terminal.
 pub data Merged { log: Text, notes: List<Text> }
@@ -119,6 +122,13 @@ fn write_log(calls: [Entry], everyone: People) -> Text {
 }
 
 pub fn merge(phones: [Phone], book: File?, night: time.Date?, hides_numbers: Bool) -> Merged {
+  // One file is never read as two people's phones.
+  claim if succeeds {
+    every at in 0..phones.size, earlier in 0..at {
+      phones[earlier].export.id != phones[at].export.id
+    }
+  }
+
   var notes = List<Text>(), listings = List<Listing>()
   if book is some(file) { listings = file.read(edit notes, people.read_book) }
 
@@ -126,6 +136,12 @@ pub fn merge(phones: [Phone], book: File?, night: time.Date?, hides_numbers: Boo
   owners = phones.map(phone => everyone.meet(phone.owner))
   for at, owner in owners {
     if owners[..at].has(owner) { fail Refusal.two_phones(everyone.name(owner)) }
+  }
+
+  for at, phone in phones {
+    if phones[..at].find_where(earlier => earlier.export.id == phone.export.id) is some(earlier) {
+      fail Refusal.same_file(everyone.name(owners[earlier]), everyone.name(owners[at]))
+    }
   }
 
   var rows = List<Entry>(), first: Stamp? = none

@@ -71,6 +71,18 @@ ln -s loop loop
 expect_exit 3 "$PROGRAM" -o loop
 expect_exit 3 "$PROGRAM" night.csv -o loop
 
+# A pipe is one file too, and isn't waited for twice. Two pipes are two files.
+mkfifo pipe
+timeout 20 sh -c 'cat ann.csv > pipe' &
+expect_exit 2 timeout 20 "$PROGRAM" --phone Ann=pipe --phone Bob=./pipe
+expect_text err 'Ann and Bob have the same file'
+wait
+cat ann.csv | expect_exit 2 "$PROGRAM" --phone Ann=/dev/stdin --phone Bob=/dev/stdin
+expect_text err 'Ann and Bob have the same file'
+timeout 20 sh -c 'cat ann.csv > pipe' &
+cat ann.csv | expect_exit 0 timeout 20 "$PROGRAM" --phone Ann=pipe --phone Bob=/dev/stdin
+wait
+
 expect_exit 2 "$PROGRAM" missing
 expect_text err 'no such file or folder'
 
