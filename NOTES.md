@@ -72,6 +72,8 @@ None.
   by that name. If they'd do for several, it's the first of those, but an invented log names the export
   or the book.
 - Any other file that can't be read or written exits 3.
+- `--out /dev/stdout` or `/dev/stderr`, also as `/dev/fd/N` or `/proc/self/fd/N`, adds to whatever file
+  the shell sent it to, unless that has such headings. A link of one's own to them counts as that file.
 
 ### Phones
 - Exports and address books are read by a log's rules, and `when` and `duration` serve as headings
