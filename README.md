@@ -44,8 +44,8 @@ or a note of several lines is a mistake in the log.
 It exits with 1 for a mistake in a file, 2 for a wrong option or a file that can't be read, and 3 if
 the output can't be written.
 
-`--out` never overwrites an export or an address book, and only an invented log may replace a log. It
-goes by the file's headings, and exits with 2.
+`--out` replaces a file only if it's empty, or begins as this program's packets or advice do. For any
+other file it exits with 2, and leaves it as it was. That goes for a log that the program printed, too.
 
 Names are always set at the same size, and a crowded night makes a larger packet, so zoom in or print
 it big. 10,000 calls take a few seconds, and make about 20 MB.
@@ -59,6 +59,7 @@ but has these four columns, and perhaps `date`:
     time,direction,number,seconds
     2026-12-31 23:52:10,out,07700 900123,3:20
 
+- Each phone needs a file of its own. The same file twice, even by another path or a link, exits with 2.
 - Every row needs a date. Zones are on every phone's rows or on none.
 - The direction is `out`, `outgoing`, `in`, `incoming`, `missed` or `rejected`, in any case. The
   last two are incoming and unanswered, whatever their seconds.
@@ -84,22 +85,36 @@ warnings name their file, and then a line on standard error says what became of 
 
 With `--hide-numbers`, which needs `--phone`, 020 7946 0958 is printed as `No. 0958` in the packet,
 the advice and the log. That includes a phone's owner, and a name in the book that's itself a number.
-Names, numbers of four digits or fewer, `--town` and standard error are left as they are.
 
-If two people's numbers end alike, the one who comes second in the log is `No. 0958 (b)`, so that
-they're still two people. A number gets a letter too if someone is really named No. 0958.
+Anyone who counts as a name, but has six or more decimal digits in all, of any script, is printed as
+`Ex-directory`, since the last four may be a PIN. That covers 07700/900123 and 020 7946 0958 x12.
+
+If two people would be printed alike, the one who comes second in the log is `No. 0958 (b)` or
+`Ex-directory (b)`, so that they're still two people. The first gets a letter too if someone really
+has that name.
 
 ## Limits
 - A log with no dates is taken to last under a day, and to begin after its longest lull. So 06:00,
   07:00, 22:00 begins at 22:00. Give dates if that's wrong.
+- Without zones, the hour when the clocks go back can be misordered. One row out of order, on any
+  night, stops an export from being newest first.
+- A row that's repeated is another call.
+- Standard input is read only with `-`. Without it or a file, the night is invented.
 - Names that only look alike are two people, such as O'Neill and O’Neill.
+- Everyone who withholds a number is one person.
 - Two phones' rows are one call only if they're at most 60 seconds apart. If the phones' clocks
-  differ by more, the call is counted twice.
+  differ by more, the call is counted twice. Clocks that are under a minute apart can still change a
+  chain, or count a quick redial twice.
 - Phones' calls at the same time go by the order of the kept rows' `--phone` options, and then by
   that phone's own order, which may be newest first. That may not be the order in which they were made.
 - 07700 900123 and +44 7700 900123 are two people, unless the address book gives both one name.
-- `--hide-numbers` hides only what counts as a number. 07700/900123 and 020 7946 0958 x12 are names,
-  so they're printed in full.
+- A copy of an export is another file, so it's accepted as someone else's phone.
+- `--hide-numbers` leaves a number of up to four digits as it is, and a name of up to five, such as
+  Bus 12345. Digits in words, or such as ² and ②, don't count. It hides nothing in `--town` or on
+  standard error. A name with six digits is hidden even if it holds no number, as Flat 12 at 1066 is.
+- `--out` goes by how a file begins just before it's saved. So a packet or advice that you've added to
+  is still replaced, and one whose opening an editor has changed is refused. It doesn't guard pipes,
+  devices or the shell's `>`.
 
 ## What's proved, and what's only tested
 Each proof covers one step, such as pairing rows or finding the longest chain. Handing one step's
@@ -107,6 +122,9 @@ answer to the next, and drawing or printing it, are only tested.
 
 **Proved,** of reading: a log or an export that's accepted gives as many calls or rows as it has lines
 after the headings, leaving out blank ones.
+
+**Proved,** of the phones' files: no two phones that are accepted have the same device and inode.
+Finding those for a path or a link, accepting separate files, and the message are only tested.
 
 **Proved,** of the phones' rows:
 - No row pairs twice. A pair is an outgoing and an incoming row with the same caller and callee, at
@@ -120,10 +138,12 @@ after the headings, leaving out blank ones.
 **Proved,** of `--hide-numbers`:
 - A number of five digits or more gets a name that begins with `No. ` and its last four. Its other
   digits make no difference to anyone's name.
+- A name with six digits or more gets one that begins with `Ex-directory`. Any other such name in its
+  place would leave everyone printed the same.
 - Everyone else's name stays as it is, and no two people become one.
 
-Telling a number from a name, and finding its digits, are only tested. A number that's taken for a
-name is printed in full (see Limits).
+Telling a number from a name, and finding a number's digits, are only tested. So is the rule that no
+printed name holds more than five digits, since the proofs don't say what follows those beginnings.
 
 **Proved,** of the calls:
 - Putting calls in order loses none, and goes by their time to the millisecond. Calls that are
@@ -141,15 +161,16 @@ name is printed in full (see Limits).
 - Each person's count of greetings passed on, and of calls from which nothing grew, is exact. The
   person who's picked for each has the highest count.
 
-**Proved,** of `--out`: the file is always checked before it's replaced, and the check refuses text
-that's recognized as an export or an address book. Reading the file and recognizing its headings are
-only tested. Today that misses a file in UTF-16, with CR line endings, or with a misplaced quote in its
-headings, so such a file is overwritten (see REVIEWS.md).
+**Proved,** of `--out`: the output is saved only to a path that has passed the check. Text passes
+exactly if it's empty or is recognized as a packet or advice, and has no headings of a log, an export
+or an address book. Reading the file, recognizing its opening or headings, and letting new files and
+streams through are only tested. So is the trial save, which finds out whether a refused file could
+have been written, and leaves it as it was.
 
 **Checked on every run:** the layout has exactly one cord and one tip for each call.
 
 **Only tested:**
-- Reading each row, giving the line of a bad one, the warnings, and when a log may be overwritten.
+- Reading each row, giving the line of a bad one, and the warnings.
 - Who's who on the phones, the order of their calls, and printing their log and counts.
   test/families.py compares those and the pairs with a slow model, and checks that the printed log
   makes the same packet and advice, with numbers hidden or not. It also checks that a hidden number's
