@@ -1,4 +1,4 @@
-"""What a log should grow into, worked out from SPEC.md and NOTES.md alone."""
+"""What a log should grow into, worked out from SPEC.md, README.md and NOTES.md alone."""
 import csv
 import io
 import random
