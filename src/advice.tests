@@ -35,6 +35,51 @@ test "nothing is said of what the log doesn't give" {
   ]
 }
 
+test "aunts are counted together, however they're spelled, and the only doctor goes unnamed" {
+  calls = log.read("""
+    When;From;To;Duration;Connected
+    23:52;Tom;Aunt Ida;1:00;yes
+    23:54;Aunt Ida;Dr. Quill;20;yes
+    23:55;aunt  ida;Auntie May;10:00;yes
+    00:06;Auntie May;Dr. Quill;15;yes
+    00:07;Auntie May;Tom;1:00:00;no
+
+    """)
+  expect advice_for(calls).lines() == [
+    "Germinates at 11:52 p.m. Sown when Tom rang Aunt Ida.",
+    "Spreads by aunts. 2 of them made 3 of the 3 calls that passed a greeting on.",
+    "Grows to 3 calls. The longest chain runs from Tom to Dr. Quill.",
+    "Flowers from midnight. 2 calls opened, with 1 on the line at the stroke.",
+    "Foliage may need cutting back. Aunt Ida kept Auntie May for 10 minutes.",
+    "Some buds will not open. 1 of 5 calls went unanswered.",
+    "Do not plant near the doctor. Dr. Quill answered 2 calls from which nothing grew.",
+  ]
+}
+
+test "the longest chain may end in an unanswered call" {
+  calls = night("2026-12-31T23:30-05:00,Bob,Cy,0\n2027-01-01T00:10+01:00,Ann,Bob,5\n")
+  expect advice_for(calls).lines() == [
+    "Germinates at 12:10 a.m. Sown when Ann rang Bob on 1 January 2027.",
+    "Does not spread. No greeting was passed on.",
+    "Grows to 2 calls. The longest chain runs from Ann to Cy.",
+    "Flowers from midnight. 1 call opened.",
+    "Foliage is compact. Ann kept Bob for 5 seconds.",
+    "Some buds will not open. 1 of 2 calls went unanswered.",
+  ]
+}
+
+test "a right-to-left name gets a left-to-right mark only where a figure comes next" {
+  calls = night(List.filled_by(6, n => "23:5{n},Tom,שרה,0\n").join(""))
+  expect advice_for(calls).lines() == [
+    "Germinates at 11:50 p.m. Sown when Tom rang שרה.",
+    "Does not spread. No greeting was passed on.",
+    "Grows to 1 call. The longest chain runs from Tom to שרה.",
+    "Shy to flower. No call was answered between midnight and noon.",
+    "Some buds will not open. 6 of 6 calls went unanswered.",
+    "Asparagus cannot be forced. Tom tried שרה\u{200e} 6 times, and never got through.",
+  ]
+}
+
 test "a fraction of a second can decide which call came first, and which saw midnight" {
   expect advice_for(night("23:50:10.9,B,C,5\n23:50:10.1,A,B,5\n")).contains("Sown when A rang B.")
   expect advice_for(night("23:59:59.9,A,B,1\n")).contains("with 1 on the line at the stroke")

@@ -328,6 +328,17 @@ test "a mistake in an export names its file, and is all that's said" with scenar
   })
 }
 
+test "a row with no zone is refused if another phone's rows have one" with scenarios {
+  ann = "{export_headings}2026-12-31T23:50:00Z,out,Bob,40\n"
+  bob = "{export_headings}\n2026-12-31 23:50:02,in,Ann,38\n"
+  with_phones(ann, bob, () => {
+    expect run_command(both) == CommandResult {
+      exit_code: 1,
+      stderr: "callers: bob.csv: line 3: a zone has to be on every phone's rows or on none\n",
+    }
+  })
+}
+
 test "options that don't make sense with phones" with scenarios {
   options = each(
     "--phone Ann",
@@ -448,6 +459,20 @@ test "an invented log doesn't replace an export or a book that would also do as 
   })
 }
 
+test "a file that would do as a log or as an export is called a log, unless one is being invented"
+    with scenarios {
+  kept = "time,from,to,direction,number,seconds\n2026-12-31 23:50,Ann,Bob,out,Bob,15\n"
+  (options, noun) =
+    each(("--print log", "export"), ("--print advice", "log"), ("night.csv --print log", "log"))
+
+  with_tool(() => {
+    write_file("kept.csv", kept)
+    expect run_command("{options} -o kept.csv")
+      == CommandResult { exit_code: 2, stderr: "callers: --out would overwrite the {noun}\n" }
+    expect read_file("kept.csv") == kept
+  })
+}
+
 test "an export isn't replaced by the log that's made from it" with scenarios {
   with_phones(ann_calls_bob, "", () => {
     outcome = run_command("--phone Ann=ann.csv --print log -o ann.csv")
@@ -477,6 +502,20 @@ test "a call that's on both phones is kept as it came in" with scenarios {
     expect run_command("{both} --print log") == CommandResult {
       stdout: log_headings + calls,
       stderr: "callers: rows 12, calls 9, seen twice 3, other nights 0\n",
+    }
+  })
+}
+
+test "the 60 seconds of a pair go by real time, with zones and fractions" with scenarios {
+  ann = "2026-12-31T23:50:00Z,out,Bob,40\n2026-12-31T23:55Z,out,Bob,0\n"
+  bob = "2026-12-31T18:50:59.5-05:00,in,Ann,38\n2026-12-31T18:56:00.001-05:00,missed,Ann,\n"
+  calls = on_the_eve([
+    "18:50:59.5-05:00,Ann,Bob,38", "23:55:00Z,Ann,Bob,0", "18:56:00.001-05:00,Ann,Bob,0",
+  ])
+  with_phones(export_headings + ann, export_headings + bob, () => {
+    expect run_command("{both} --print log") == CommandResult {
+      stdout: log_headings + calls,
+      stderr: "callers: rows 4, calls 3, seen twice 1, other nights 0\n",
     }
   })
 }
@@ -866,5 +905,14 @@ test "a repeated file is reported after two phones for one person, and before an
     write_file("book.csv", "number,name\n07700 900456,Cy\n")
     outcome = run_command("{both} --phone 07700900456=bob.csv {options}")
     expect outcome.exit_code == exit_code and outcome.stderr == "callers: {message}\n"
+  })
+}
+
+test "one file given twice for one person is reported as two phones" with scenarios {
+  with_tool(() => {
+    write_file("ann.csv", "not an export\n")
+    write_file("book.csv", "number,name\n07700900111,ANN\n")
+    expect run_command("--phone Ann=ann.csv --phone '07700 900111=ann.csv' --names book.csv")
+      == CommandResult { exit_code: 2, stderr: "callers: there's more than one --phone for Ann\n" }
   })
 }
