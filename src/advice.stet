@@ -7,6 +7,8 @@ import ./log { Log, Person }
 
 pub data Advice { remark: Text, facts: Text }
 
+// --out knows earlier advice by its first words, which are the dormant line or `germination`'s. To
+// change those, or what comes first, see `saving.openings`.
 pub fn advise(night: Log, garden: Garden) -> List<Advice> {
   if night.calls.is_empty() {
     return [Advice { remark: "Lies dormant.", facts: "Nobody rang anybody." }]

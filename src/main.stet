@@ -6,12 +6,14 @@ import time
 import ./advice
 import ./botany
 import ./log
-import ./openings
 import ./packet
 import ./people { Label }
 import ./phones
+import ./saving
 import ./sheet
 import ./town
+
+claim never uses files except [files.read, saving.save_or_print]
 
 const default_seed = 1
 const default_calls = 72
@@ -51,14 +53,11 @@ type Product = packet | advice | log
 
 fn Options.is_invented(self) -> Bool { @log is none and @phones.is_empty() }
 
-// What would be lost by saving over a file.
-type Loss = sheet(sheet.Kind) | other_file
-
 type Failure =
   | bad_log(sheet.BadLog)
   | bad_phones(phones.Refusal)
   | read_failed(Text)
-  | would_overwrite(Loss)
+  | would_overwrite(saving.Refusal)
   | write_failed(Text)
 
 // A file that an earlier phone has isn't read again, since a named pipe would wait forever.
@@ -119,63 +118,26 @@ fn make(options: Options, text: Str) -> Text {
   }
 }
 
-// `is_new_log` only chooses what to call a file whose headings would do for more than one kind.
-fn loss_of_text(text: Str, is_new_log: Bool) -> Loss? {
-  claim (result is none)
-    == ((text.is_empty() or openings.is_packet_or_advice(text))
-      and not sheet.Kind.log.has_headings(text)
-      and not sheet.Kind.export.has_headings(text)
-      and not sheet.Kind.book.has_headings(text))
-
-  kinds = sheet.Kind.all.filter(kind => kind.has_headings(text))
-  if is_new_log and kinds is [:log, other, ..] { return :sheet(other) }
-  if kinds.first() is some(kind) { return :sheet(kind) }
-  if text.is_empty() or openings.is_packet_or_advice(text) { none } else { :other_file }
-}
-
-// These look like files when the shell redirects them, but saving only adds to them.
-const streams: List<Text> = [
-  "/dev/stdout", "/dev/fd/1", "/proc/self/fd/1", "/dev/stderr", "/dev/fd/2", "/proc/self/fd/2",
-]
-
-// This goes by what the file holds, since a pipe doesn't show which file it came from.
-fn loss_of_file(path: Path, is_new_log: Bool) -> Loss? {
-  if io.stat(path)?.kind != :file { return none }
-  loss = try loss_of_text(io.read(path).utf8_lossy(), is_new_log)
-  if loss is :other_file and streams.has(path.display()) { none } else { loss }
-}
-
-type GivenUp {}
-
-// Fails as saving would, in a place that can't be written. The save is given up as soon as it has
-// begun, which leaves the file as it was.
-fn check_writable(path: Path) {
-  io.save_or_print(path, _ => fail GivenUp {}) catch GivenUp(_) {}
-}
-
-fn write(out: Path?, output: Str) { io.save_or_print(out, add => add(output)) }
-
-claim never uses files except [files.read, check_writable, write]
-
-claim before write(out, _) {
-  if out is some(path) {
-    any loss_of_file(checked, _) returned none { checked.display() == path.display() }
-  }
-}
-
-fn save(options: Options, output: Str) {
-  is_new_log = options.is_invented() and options.print is :log
-  if options.out is some(out) and loss_of_file(out.path(), is_new_log) is some(loss) {
-    if loss is :other_file { check_writable(out.path()) }
-    fail Failure.would_overwrite(loss)
-  }
-
-  write(options.out?.path(), output)
-}
-
 fn run(options: Options) {
   output = make(options, log_text(options))
-  save(options, output) catch io.Error(e) { fail Failure.write_failed("{e}") }
+  saving.save_or_print(options.out?.path(), output) catch e {
+    match e {
+      saving.Refusal(refusal) => fail Failure.would_overwrite(refusal)
+      io.Error(reason) => fail Failure.write_failed("{reason}")
+    }
+  }
+}
+
+// What to call a file that --out has refused.
+fn describe_kept_file(refusal: saving.Refusal, options: Options) -> Text {
+  // Someone who saves an invented log over an export or a book has probably forgotten --phone, so
+  // it's called that even if it would also do as a log.
+  is_invented_log = options.is_invented() and options.print is :log
+  match refusal {
+    :input_file([:log, kind, ..]) if is_invented_log => "the {kind.noun}"
+    :input_file(kinds) => "the {kinds[0].noun}"
+    :other_file => "a file that isn't a packet or advice"
+  }
 }
 
 fn report_error(exit_code: u8, message: Str) -> u8 {
@@ -192,9 +154,8 @@ fn main() -> u8 {
       :bad_phones(:same_file(first, second)) =>
         report_error(2, "{first} and {second} have the same file")
       :read_failed(message) => report_error(2, message)
-      :would_overwrite(:sheet(kind)) => report_error(2, "--out would overwrite the {kind.noun}")
-      :would_overwrite(:other_file) =>
-        report_error(2, "--out would overwrite a file that isn't a packet or advice")
+      :would_overwrite(refusal) =>
+        report_error(2, "--out would overwrite {describe_kept_file(refusal, options)}")
       :write_failed(message) => report_error(3, message)
     }
   }

@@ -44,6 +44,8 @@ pub fn svg(night: Log, town: Str?) -> Text {
   (width, height) = (wrapper.width * scale, key_top + key.height * scale)
   paper = Panel { art: wrapper.paper(height / scale), height: height / scale }
 
+  // --out knows an earlier packet by its opening, up to the end of the title. To change that, see
+  // `saving.openings`.
   document: Html = """
     <svg xmlns="http://www.w3.org/2000/svg" width="{number(width * pixels_per_unit)}" height="{number(height * pixels_per_unit)}" viewBox="0 0 {number(width)} {number(height)}" font-family="'Times New Roman', 'Liberation Serif', Times, serif">
     <title>Hardy Midnight Callers</title>{highlight}

@@ -48,8 +48,9 @@ fn Kind.find_separator(self, text: Str) -> csv.Separator? {
   none
 }
 
-// Whether the text begins as this kind of file does, whatever its rows are like. A heading may run
-// over several lines here, since a file that's refused is still worth keeping.
+// Whether the text begins as this kind of file does, whatever its rows are like, and even if a
+// heading runs over several lines. This mostly chooses the message when --out refuses a file. It's
+// what keeps one only if that's a redirected stream, or also begins as a packet or advice does.
 pub fn Kind.has_headings(self, text: Str) -> Bool { @find_separator(text) is not none }
 
 fn Kind.no_headings(self, line: Int) -> BadLog {
