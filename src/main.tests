@@ -2,10 +2,26 @@
 import file_details
 import server/scenarios { CommandResult, read_file, read_file_bytes, run_command, write_file }
 
-const small_log = "time,caller,callee,seconds\n23:52,Ann,Bob,60\n00:01,Bob,Cy,0\n"
+const log_headings = "time,caller,callee,seconds\n"
+const small_log = "{log_headings}23:52,Ann,Bob,60\n00:01,Bob,Cy,0\n"
 
+const export_headings = "time,direction,number,seconds\n"
+const ann_calls_bob = "{export_headings}2026-12-31 23:50,out,Bob,15\n"
+const both = "--phone Ann=ann.csv --phone Bob=bob.csv"
+
+fn on_the_eve(rows: [Str]) -> Text { rows.map(row => "2026-12-31 {row}\n").join("") }
+
+// The machine always has `small_log` in night.csv.
 fn with_tool(scene: fn()) {
   scenarios.run(main, autostart: false, files: [("night.csv", small_log)], scene)
+}
+
+// The machine also has these files, each of which is a name and its text.
+fn with_files(files: [(Str, Str)], scene: fn()) {
+  with_tool(() => {
+    for (name, text) in files { write_file(name, text) }
+    scene()
+  })
 }
 
 test "a log is read from a file or from standard input" with scenarios {
@@ -152,7 +168,7 @@ test "no command replaces a file that it didn't make" (first: u8, rest: List<u8>
     with scenarios {
   kept = concat([[first], rest])
   source = each("--calls 2", "-", "night.csv", "--phone Ann=ann.csv")
-  with_phones(ann_calls_bob, "", () => {
+  with_files([("ann.csv", ann_calls_bob)], () => {
     write_file("kept", kept)
     outcome = run_command("{source} --print {product.name} -o kept", input: small_log)
     expect read_file_bytes("kept") == kept
@@ -275,23 +291,10 @@ test "however many columns are ignored, none is left out of the warning" with sc
   })
 }
 
-const export_headings = "time,direction,number,seconds\n"
-const log_headings = "time,caller,callee,seconds\n"
-const ann_calls_bob = "{export_headings}2026-12-31 23:50,out,Bob,15\n"
-
-fn with_phones(ann: Str, bob: Str, scene: fn()) {
-  with_tool(() => {
-    write_file("ann.csv", ann)
-    write_file("bob.csv", bob)
-    scene()
-  })
-}
-
-const both = "--phone Ann=ann.csv --phone Bob=bob.csv"
-
 test "phones make a log, and the same packet and advice as that log" with scenarios {
   bob = "{export_headings}2026-12-31 23:51,out,\"CY, Jr.\",1:00\n2026-12-31 23:49,missed,ANN,5\n"
-  with_phones("{export_headings}2026-12-31 23:51,in,\"Cy,  Jr.\",7\n", bob, () => {
+  ann = "{export_headings}2026-12-31 23:51,in,\"Cy,  Jr.\",7\n"
+  with_files([("ann.csv", ann), ("bob.csv", bob)], () => {
     printed = run_command("{both} --print log").stdout
     expect printed == """
       {log_headings}2026-12-31 23:49:00,Ann,Bob,0
@@ -307,8 +310,7 @@ test "phones make a log, and the same packet and advice as that log" with scenar
 }
 
 test "the first = ends whose phone it is" with scenarios {
-  with_tool(() => {
-    write_file("a=b.csv", ann_calls_bob)
+  with_files([("a=b.csv", ann_calls_bob)], () => {
     expect run_command("--phone Ann=a=b.csv --print log").stdout
       == "{log_headings}2026-12-31 23:50:00,Ann,Bob,15\n"
   })
@@ -321,7 +323,8 @@ test "a mistake in an export names its file, and is all that's said" with scenar
     (concat(["2026-12-31 23:55,in,Zo", [0xeb], ",5"]), "the text isn't UTF-8"),
   )
 
-  with_phones("time,direction,number,seconds,note\n2026-12-31 23:50,out,Bob,15,\n", "", () => {
+  ann = "time,direction,number,seconds,note\n2026-12-31 23:50,out,Bob,15,\n"
+  with_files([("ann.csv", ann)], () => {
     write_file("bob.csv", concat([export_headings, row]))
     expect run_command(both)
       == CommandResult { exit_code: 1, stderr: "callers: bob.csv: line 2: {problem}\n" }
@@ -331,7 +334,7 @@ test "a mistake in an export names its file, and is all that's said" with scenar
 test "a row with no zone is refused if another phone's rows have one" with scenarios {
   ann = "{export_headings}2026-12-31T23:50:00Z,out,Bob,40\n"
   bob = "{export_headings}\n2026-12-31 23:50:02,in,Ann,38\n"
-  with_phones(ann, bob, () => {
+  with_files([("ann.csv", ann), ("bob.csv", bob)], () => {
     expect run_command(both) == CommandResult {
       exit_code: 1,
       stderr: "callers: bob.csv: line 3: a zone has to be on every phone's rows or on none\n",
@@ -358,48 +361,46 @@ test "options that don't make sense with phones" with scenarios {
     "night.csv --night 2026-12-31",
   )
 
-  with_phones(ann_calls_bob, export_headings, () => {
+  with_files([("ann.csv", ann_calls_bob), ("bob.csv", export_headings)], () => {
     outcome = run_command(options)
     expect outcome.exit_code == 2 and outcome.stdout == "" and outcome.stderr.lines().size == 1
   })
 }
 
 test "a log that's made from phones doesn't replace another" with scenarios {
-  with_phones(ann_calls_bob, export_headings, () => {
+  with_files([("ann.csv", ann_calls_bob), ("bob.csv", export_headings)], () => {
     expect run_command("{both} --print log -o night.csv").exit_code == 2
     expect read_file("night.csv") == small_log
   })
 }
 
 test "the address book names the numbers, and ignored columns name their files" with scenarios {
-  with_phones(
-    "time,direction,number,seconds,answered\n2026-12-31 23:50,out,0-2,15,no\n",
-    "",
-    () => {
-      write_file("book.csv", "Name;Notes;Number\nAnn;;01\nBob;;02\n")
-      outcome = run_command("--phone 01=ann.csv --names book.csv --print log")
-      expect outcome.stdout == "{log_headings}2026-12-31 23:50:00,Ann,Bob,15\n"
-      expect outcome.stderr == """
-        callers: book.csv: ignored columns: Notes
-        callers: ann.csv: ignored columns: answered
-        callers: rows 1, calls 1, seen twice 0, other nights 0
+  ann = "time,direction,number,seconds,answered\n2026-12-31 23:50,out,0-2,15,no\n"
+  book = "Name;Notes;Number\nAnn;;01\nBob;;02\n"
+  with_files([("ann.csv", ann), ("book.csv", book)], () => {
+    outcome = run_command("--phone 01=ann.csv --names book.csv --print log")
+    expect outcome.stdout == "{log_headings}2026-12-31 23:50:00,Ann,Bob,15\n"
+    expect outcome.stderr == """
+      callers: book.csv: ignored columns: Notes
+      callers: ann.csv: ignored columns: answered
+      callers: rows 1, calls 1, seen twice 0, other nights 0
 
-        """
-    },
-  )
+      """
+  })
 }
 
 test "the address book may show that two phones are one person's" with scenarios {
-  with_phones(ann_calls_bob, export_headings, () => {
-    write_file("book.csv", "number,name\n01,Ann\n02,ann\n")
+  book = "number,name\n01,Ann\n02,ann\n"
+  with_files([("ann.csv", ann_calls_bob), ("bob.csv", export_headings), ("book.csv", book)], () => {
     expect run_command("--phone {each("Ann", "01")}=ann.csv --phone 02=bob.csv --names book.csv")
       == CommandResult { exit_code: 2, stderr: "callers: there's more than one --phone for Ann\n" }
   })
 }
 
 test "a number with a second name is a mistake on that line" with scenarios {
-  with_phones("{export_headings}2026-12-31 23:50,out,07700 900123,15\n", "", () => {
-    write_file("book.csv", "number,name\n07700 900123,Bob\n07700900123,BOB\n07700-900123,Cy\n")
+  ann = "{export_headings}2026-12-31 23:50,out,07700 900123,15\n"
+  book = "number,name\n07700 900123,Bob\n07700900123,BOB\n07700-900123,Cy\n"
+  with_files([("ann.csv", ann), ("book.csv", book)], () => {
     expect run_command("--phone Ann=ann.csv --names book.csv") == CommandResult {
       exit_code: 1,
       stderr: "callers: book.csv: line 4: 07700-900123 already has a different name\n",
@@ -424,7 +425,7 @@ test "nothing takes the place of an export or an address book" with scenarios {
     both,
   )
 
-  with_phones(ann_calls_bob, export_headings, () => {
+  with_files([("ann.csv", ann_calls_bob), ("bob.csv", export_headings)], () => {
     write_file("kept.csv", kept)
     outcome = run_command("{options} -o kept.csv")
     expect outcome.exit_code == 2
@@ -434,7 +435,8 @@ test "nothing takes the place of an export or an address book" with scenarios {
 }
 
 test "an export is still there to be read after --phone was forgotten" with scenarios {
-  with_phones(export_headings + on_the_eve(["23:50,out,020 7946 0958,15"]), "", () => {
+  ann = export_headings + on_the_eve(["23:50,out,020 7946 0958,15"])
+  with_files([("ann.csv", ann)], () => {
     expect run_command("--print log -o ann.csv")
       == CommandResult { exit_code: 2, stderr: "callers: --out would overwrite the export\n" }
     expect run_command("--phone Ann=ann.csv --print log") == CommandResult {
@@ -474,14 +476,12 @@ test "a file that would do as a log or as an export is called a log, unless one 
 }
 
 test "an export isn't replaced by the log that's made from it" with scenarios {
-  with_phones(ann_calls_bob, "", () => {
+  with_files([("ann.csv", ann_calls_bob)], () => {
     outcome = run_command("--phone Ann=ann.csv --print log -o ann.csv")
     expect outcome.exit_code == 2 and outcome.stdout == "" and outcome.stderr.contains("overwrite")
     expect read_file("ann.csv") == ann_calls_bob
   })
 }
-
-fn on_the_eve(rows: [Str]) -> Text { rows.map(row => "2026-12-31 {row}\n").join("") }
 
 test "a call that's on both phones is kept as it came in" with scenarios {
   ann = on_the_eve([
@@ -498,7 +498,7 @@ test "a call that's on both phones is kept as it came in" with scenarios {
     "22:40:00,Bob,Ann,0",
   ])
 
-  with_phones(export_headings + ann, export_headings + bob, () => {
+  with_files([("ann.csv", export_headings + ann), ("bob.csv", export_headings + bob)], () => {
     expect run_command("{both} --print log") == CommandResult {
       stdout: log_headings + calls,
       stderr: "callers: rows 12, calls 9, seen twice 3, other nights 0\n",
@@ -512,7 +512,7 @@ test "the 60 seconds of a pair go by real time, with zones and fractions" with s
   calls = on_the_eve([
     "18:50:59.5-05:00,Ann,Bob,38", "23:55:00Z,Ann,Bob,0", "18:56:00.001-05:00,Ann,Bob,0",
   ])
-  with_phones(export_headings + ann, export_headings + bob, () => {
+  with_files([("ann.csv", export_headings + ann), ("bob.csv", export_headings + bob)], () => {
     expect run_command("{both} --print log") == CommandResult {
       stdout: log_headings + calls,
       stderr: "callers: rows 4, calls 3, seen twice 1, other nights 0\n",
@@ -532,7 +532,7 @@ test "calls at the same time go by their phones, and then by each phone's order"
   calls = on_the_eve([
     "23:50:00,Ann,Bob,15", "23:50:00,Bob,Cy,20", "23:50:00,Ann,Eve,30", "23:51:00,Bob,Di,0",
   ])
-  with_phones(export_headings + ann, bob, () => {
+  with_files([("ann.csv", export_headings + ann), ("bob.csv", bob)], () => {
     expect run_command("--phone Bob=bob.csv --phone Ann=ann.csv --print log") == CommandResult {
       stdout: log_headings + calls,
       stderr: """
@@ -554,7 +554,7 @@ test "a pair belongs to the night of its incoming row" with scenarios {
 
     """
   bob = "{export_headings}2026-12-31 12:00:00,in,Ann,59\n2027-01-01 12:00:00,in,Ann,8\n"
-  with_phones(ann, bob, () => {
+  with_files([("ann.csv", ann), ("bob.csv", bob)], () => {
     expect run_command("{both} --night 2026-12-31 --print log") == CommandResult {
       stdout: """
         {log_headings}2026-12-31 12:00:00,Ann,Bob,59
@@ -574,7 +574,7 @@ test "a pair belongs to the night of its incoming row" with scenarios {
 
 test "the rows of other nights are still checked" with scenarios {
   bob = "{export_headings}2026-12-31 23:50,in,Ann,15\n2026-06-01 09:00,sideways,Cy,20\n"
-  with_phones(ann_calls_bob, bob, () => {
+  with_files([("ann.csv", ann_calls_bob), ("bob.csv", bob)], () => {
     expect run_command("{both} --night 2026-12-31") == CommandResult {
       exit_code: 1,
       stderr: "callers: bob.csv: line 3: the direction column needs out, outgoing, in, incoming, missed or rejected\n",
@@ -605,9 +605,7 @@ test "a family's New Year's Eve, from three phones and an address book" with sce
   book = "number,name\n07700 900111,ANN\n07700 900123,Bob\n+44 7700 900123,Bob\n07700 900456,\"Cy, Jr.\"\n"
   options = "{both} --phone '07700 900456=cy.csv' --names book.csv --night 2026-12-31"
   stderr = "callers: rows 9, calls 5, seen twice 3, other nights 1\n"
-  with_phones(ann, bob, () => {
-    write_file("cy.csv", cy)
-    write_file("book.csv", book)
+  with_files([("ann.csv", ann), ("bob.csv", bob), ("cy.csv", cy), ("book.csv", book)], () => {
     printed = """
       {log_headings}2026-12-31 23:52:14,Ann,Bob,199
       2026-12-31 23:58:00,Bob,"Cy, Jr.",180
@@ -647,8 +645,8 @@ test "a stranger's number is hidden in the log, however it's spelled" with scena
 
     """
   bob = on_the_eve(["23:52:14,in,Ann,3:19", "23:58:00,out,020 7946 0958,3:00"])
-  with_phones(ann, export_headings + bob, () => {
-    write_file("book.csv", "number,name\n07700 900123,Bob\n")
+  book = "number,name\n07700 900123,Bob\n"
+  with_files([("ann.csv", ann), ("bob.csv", export_headings + bob), ("book.csv", book)], () => {
     expect run_command("{both} --names book.csv --night 2026-12-31 --hide-numbers --print log")
       == CommandResult {
         stdout: """
@@ -672,8 +670,7 @@ test "numbers are hidden in the advice and the packet, but not in --town" with s
     "23:54,out,0161 496 0000,0",
     "23:59,out,01614960000,11:00",
   ])
-  with_tool(() => {
-    write_file("tom.csv", export_headings + tom)
+  with_files([("tom.csv", export_headings + tom)], () => {
     expect run_command("--phone Tom=tom.csv --hide-numbers --print advice") == CommandResult {
       stdout: """
         Germinates at 11:40 p.m. Sown when No. 0958 rang Tom on 31 December 2026.
@@ -716,7 +713,7 @@ test "only numbers of five digits or more are hidden" with scenarios {
     "23:06:00,Bus 12345,Ann,5",
     "23:07:00,Withheld,Ann,5",
   ])
-  with_phones(export_headings + ann, "", () => {
+  with_files([("ann.csv", export_headings + ann)], () => {
     expect run_command("--phone Ann=ann.csv --hide-numbers --print log")
       == CommandResult { stdout: log_headings + calls, stderr: counts_of_one_phone(8) }
   })
@@ -727,9 +724,9 @@ test "an owner's number is hidden, and so is a number that the book gives as a n
   cy = on_the_eve(["23:50:00,out,Ann,40", "23:55:00,out,020 7946 0321,0"])
   calls = on_the_eve(["23:50:03,No. 0456,Ann,39", "23:55:00,No. 0456,No. 0789,0"])
   options = "--phone '07700 900456=cy.csv' --phone Ann=ann.csv --names book.csv"
-  with_phones(export_headings + on_the_eve(["23:50:03,in,07700900456,39"]), "", () => {
-    write_file("cy.csv", export_headings + cy)
-    write_file("book.csv", "number,name\n020 7946 0321,07700 900789\n")
+  ann = export_headings + on_the_eve(["23:50:03,in,07700900456,39"])
+  book = "number,name\n020 7946 0321,07700 900789\n"
+  with_files([("ann.csv", ann), ("cy.csv", export_headings + cy), ("book.csv", book)], () => {
     expect run_command("{options} --hide-numbers --print log") == CommandResult {
       stdout: log_headings + calls,
       stderr: "callers: rows 3, calls 2, seen twice 1, other nights 0\n",
@@ -744,8 +741,9 @@ test "mistakes and warnings still give numbers in full" with scenarios {
     "--phone Bob=bob.csv --print log",
   )
 
-  with_phones(ann_calls_bob, "time,direction,number,seconds,020-7946-0958\n", () => {
-    write_file("book.csv", "number,name\n02079460958,Bob\n020-7946-0958,Cy\n")
+  bob = "time,direction,number,seconds,020-7946-0958\n"
+  book = "number,name\n02079460958,Bob\n020-7946-0958,Cy\n"
+  with_files([("ann.csv", ann_calls_bob), ("bob.csv", bob), ("book.csv", book)], () => {
     outcome = run_command("{options} --hide-numbers")
     expect outcome == run_command(options) and outcome.stderr.contains("020-7946-0958")
   })
@@ -773,7 +771,7 @@ test "two strangers whose numbers end alike are still two people" with scenarios
 
     """
   options = "--phone Ann=ann.csv --night 2026-12-31 --hide-numbers"
-  with_phones(ann, "", () => {
+  with_files([("ann.csv", ann)], () => {
     printed = run_command("{options} --print log").stdout
     expect printed
       == log_headings + on_the_eve(["23:50:00,Ann,No. 0958,10", "23:55:00,No. 0958 (b),Ann,20"])
@@ -810,7 +808,7 @@ test "a name that holds six digits or more is ex-directory" with scenarios {
     "23:08:00,Ann,Ex-directory,5",
     "23:09:00,Ann,Ex-directory (g),5",
   ])
-  with_phones(export_headings + ann, "", () => {
+  with_files([("ann.csv", export_headings + ann)], () => {
     expect run_command("--phone Ann=ann.csv --hide-numbers --print log")
       == CommandResult { stdout: log_headings + calls, stderr: counts_of_one_phone(10) }
     expect run_command("--phone Ann=ann.csv --hide-numbers").stdout
@@ -821,9 +819,8 @@ test "a name that holds six digits or more is ex-directory" with scenarios {
 test "so is an owner or a name in the book, and a real name is passed over" with scenarios {
   cy = on_the_eve(["23:50,in,EX-DIRECTORY,30", "23:55,out,020 7946 0321,20"])
   options = "--phone tel:+447700900965=cy.csv --names book.csv"
-  with_tool(() => {
-    write_file("cy.csv", export_headings + cy)
-    write_file("book.csv", "number,name\n020 7946 0321,Plumber 020 7946 0321\n")
+  book = "number,name\n020 7946 0321,Plumber 020 7946 0321\n"
+  with_files([("cy.csv", export_headings + cy), ("book.csv", book)], () => {
     expect run_command("{options} --hide-numbers --print advice") == CommandResult {
       stdout: """
         Germinates at 11:50 p.m. Sown when EX-DIRECTORY rang Ex-directory (b) on 31 December 2026.
@@ -841,8 +838,7 @@ test "so is an owner or a name in the book, and a real name is passed over" with
 
 test "one export isn't read as two people's phones, but a copy of it is" with scenarios {
   export = export_headings + on_the_eve(["23:50,missed,Di,0"])
-  with_phones(export, export, () => {
-    write_file("cy.csv", export)
+  with_files([("ann.csv", export), ("bob.csv", export), ("cy.csv", export)], () => {
     options = "--phone Ann=ann.csv --phone Cy=cy.csv --print log"
     expect run_command("{options} --phone Bob={each("ann.csv", "./ann.csv")}")
       == CommandResult { exit_code: 2, stderr: "callers: Ann and Bob have the same file\n" }
@@ -901,17 +897,17 @@ test "a repeated file is reported after two phones for one person, and before an
     ("--names book.csv", 2, "Bob and Cy have the same file"),
   )
 
-  with_phones("not an export\n", export_headings, () => {
-    write_file("book.csv", "number,name\n07700 900456,Cy\n")
+  book = "number,name\n07700 900456,Cy\n"
+  ann = "not an export\n"
+  with_files([("ann.csv", ann), ("bob.csv", export_headings), ("book.csv", book)], () => {
     outcome = run_command("{both} --phone 07700900456=bob.csv {options}")
     expect outcome.exit_code == exit_code and outcome.stderr == "callers: {message}\n"
   })
 }
 
 test "one file given twice for one person is reported as two phones" with scenarios {
-  with_tool(() => {
-    write_file("ann.csv", "not an export\n")
-    write_file("book.csv", "number,name\n07700900111,ANN\n")
+  book = "number,name\n07700900111,ANN\n"
+  with_files([("ann.csv", "not an export\n"), ("book.csv", book)], () => {
     expect run_command("--phone Ann=ann.csv --phone '07700 900111=ann.csv' --names book.csv")
       == CommandResult { exit_code: 2, stderr: "callers: there's more than one --phone for Ann\n" }
   })
