@@ -49,7 +49,7 @@ Options is cli.Cli {
   town as "--town NAME"
 }
 
-type Product = packet | advice | log
+pub type Product = packet | advice | log
 
 fn Options.is_invented(self) -> Bool { @log is none and @phones.is_empty() }
 

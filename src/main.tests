@@ -2,22 +2,22 @@
 import file_details
 import server/scenarios { CommandResult, read_file, read_file_bytes, run_command, write_file }
 
-const log_headings = "time,caller,callee,seconds\n"
-const small_log = "{log_headings}23:52,Ann,Bob,60\n00:01,Bob,Cy,0\n"
+pub const log_headings = "time,caller,callee,seconds\n"
+pub const small_log = "{log_headings}23:52,Ann,Bob,60\n00:01,Bob,Cy,0\n"
 
-const export_headings = "time,direction,number,seconds\n"
-const ann_calls_bob = "{export_headings}2026-12-31 23:50,out,Bob,15\n"
-const both = "--phone Ann=ann.csv --phone Bob=bob.csv"
+pub const export_headings = "time,direction,number,seconds\n"
+pub const ann_calls_bob = "{export_headings}2026-12-31 23:50,out,Bob,15\n"
+pub const both = "--phone Ann=ann.csv --phone Bob=bob.csv"
 
-fn on_the_eve(rows: [Str]) -> Text { rows.map(row => "2026-12-31 {row}\n").join("") }
+pub fn on_the_eve(rows: [Str]) -> Text { rows.map(row => "2026-12-31 {row}\n").join("") }
 
 // The machine always has `small_log` in night.csv.
-fn with_tool(scene: fn()) {
+pub fn with_tool(scene: fn()) {
   scenarios.run(main, autostart: false, files: [("night.csv", small_log)], scene)
 }
 
 // The machine also has these files, each of which is a name and its text.
-fn with_files(files: [(Str, Str)], scene: fn()) {
+pub fn with_files(files: [(Str, Str)], scene: fn()) {
   with_tool(() => {
     for (name, text) in files { write_file(name, text) }
     scene()
@@ -53,143 +53,6 @@ test "an invented night can be printed, and fed back in" with scenarios {
     expect run_command("- --print advice", input: invented)
       == run_command("--seed 7 --calls 40 --print advice")
     expect run_command("night.csv --seed 7").exit_code == 2
-  })
-}
-
-test "the packet is printed or saved, but never over the log" with scenarios {
-  with_tool(() => {
-    expect run_command("night.csv").stdout.starts_with("<svg ")
-    expect run_command("night.csv -o packet.svg") == CommandResult {}
-    expect read_file("packet.svg") == run_command("night.csv").stdout
-    expect run_command("night.csv -o ./night.csv")
-      == CommandResult { exit_code: 2, stderr: "callers: --out would overwrite the log\n" }
-    expect read_file("night.csv") == small_log
-    expect run_command("night.csv -o nowhere/packet.svg").exit_code == 3
-  })
-}
-
-test "a log that's piped in isn't overwritten" with scenarios {
-  with_tool(() => {
-    expect run_command("- -o night.csv", input: small_log).exit_code == 2
-    expect read_file("night.csv") == small_log
-  })
-}
-
-test "no packet or advice takes the place of a log, whatever was read" with scenarios {
-  kept = each(
-    concat([small_log]),
-    concat(["\u{feff}\r\n\"To\";Note;WHEN; From\r\nBob;;23:52;Ann\r\n"]),
-    concat(["time\tfrom\tto\n23:52\tZo", [0xeb], "\tBob\nnot a row\n"]),
-    concat(["time,from,to,\"long\nnote\"\n23:52,Ann,Bob,\n"]),
-    concat(["Lies dormant. Nobody rang anybody.,time,from,to\n,23:52,Ann,Bob\n"]),
-  )
-
-  source = each("", "-", "night.csv")
-  product = each("packet", "advice")
-  with_tool(() => {
-    write_file("kept.csv", kept)
-    expect run_command("{source} --print {product} -o kept.csv", input: small_log)
-      == CommandResult { exit_code: 2, stderr: "callers: --out would overwrite the log\n" }
-    expect read_file_bytes("kept.csv") == kept
-  })
-}
-
-test "a log isn't replaced by a part of itself, and an invented one isn't made again"
-    with scenarios {
-  with_tool(() => {
-    expect run_command("- --print log -o night.csv", input: "time,caller,callee\n").exit_code == 2
-    expect read_file("night.csv") == small_log
-    expect run_command("--print log -o invented.csv") == CommandResult {}
-    expect run_command("--seed 7 --print log -o invented.csv").exit_code == 2
-    expect read_file("invented.csv") == run_command("--print log").stdout
-  })
-}
-
-test "an empty file, a packet or advice is replaced" with scenarios {
-  with_tool(() => {
-    packet = run_command("night.csv").stdout
-    advice = run_command("night.csv --print advice").stdout
-    write_file("out", each("", "{packet}", "{advice}", "Lies dormant. Nobody rang anybody.\n"))
-    options = "{each("night.csv", "--calls 2")} --print {each(Product.all).name}"
-    expect run_command("{options} -o out") == CommandResult {}
-    expect read_file("out") == run_command(options).stdout
-  })
-}
-
-test "a file that can't be written is the output's fault, unless it has a log's headings"
-    with scenarios {
-  (kept, exit_code) = each(("Buy milk\n", 3), (small_log, 2))
-  with_tool(() => {
-    write_file("locked/kept", kept)
-    if each(true, false) {
-      file_details.chmod("locked/kept", 0o444)
-    } else {
-      file_details.chmod("locked", 0o555)
-    }
-
-    expect run_command("night.csv -o locked/kept").exit_code == exit_code
-    expect read_file("locked/kept") == kept
-  })
-}
-
-const not_ours = "callers: --out would overwrite a file that isn't a packet or advice\n"
-
-test "a file is kept even if it can't be read as an export or an address book" with scenarios {
-  kept = each(
-    concat(["time,direction,number,seconds\r2026-12-31 23:50,out,020 7946 0958,15\r"]),
-    concat([[0xff, 0xfe], ann_calls_bob.bytes.flat_map(byte => concat([[byte, 0]]))]),
-    concat(["sep=,\n", ann_calls_bob]),
-    concat(["\"time\", \"direction\", \"number\", \"seconds\"\n"]),
-    concat(["time,direction,number\n2026-12-31 23:50,out,Bob\n"]),
-    concat(["number,name,\"note\n01,Bob,\n"]),
-    concat([
-      "<svg xmlns=\"http://www.w3.org/2000/svg\" width=\"10\" height=\"10\">\n",
-      "<title>Our crest</title><circle r=\"4\"/></svg>\n",
-    ]),
-  )
-
-  with_tool(() => {
-    write_file("kept", kept)
-    expect run_command("{each("", "--print log")} -o kept")
-      == CommandResult { exit_code: 2, stderr: not_ours }
-    expect read_file_bytes("kept") == kept
-  })
-}
-
-test "a log isn't replaced by an invented one when the - is forgotten" with scenarios {
-  with_tool(() => {
-    expect run_command("--print log -o night.csv", input: small_log)
-      == CommandResult { exit_code: 2, stderr: "callers: --out would overwrite the log\n" }
-    expect run_command("night.csv --print log") == CommandResult { stdout: small_log }
-  })
-}
-
-test "no command replaces a file that it didn't make" (first: u8, rest: List<u8>, product: Product)
-    with scenarios {
-  kept = concat([[first], rest])
-  source = each("--calls 2", "-", "night.csv", "--phone Ann=ann.csv")
-  with_files([("ann.csv", ann_calls_bob)], () => {
-    write_file("kept", kept)
-    outcome = run_command("{source} --print {product.name} -o kept", input: small_log)
-    expect read_file_bytes("kept") == kept
-    expect outcome.exit_code == 2 and outcome.stdout == "" and outcome.stderr.ends_with(not_ours)
-  })
-}
-
-test "a file is kept if it differs anywhere in its opening" (place: u16) with scenarios {
-  (options, last_words) = each(
-    ("--calls 0", "</title>"),
-    ("--calls 0 --print advice", "anybody."),
-    ("night.csv --print advice", "Sown when "),
-  )
-
-  with_tool(() => {
-    made = run_command(options).stdout
-    at = Int(place) % (made.cut_text(last_words).0.size + last_words.size)
-    kept = "{made[..at]}?{made[at + 1..]}"
-    write_file("kept", kept)
-    expect run_command("{options} -o kept") == CommandResult { exit_code: 2, stderr: not_ours }
-    expect read_file("kept") == kept
   })
 }
 
@@ -367,13 +230,6 @@ test "options that don't make sense with phones" with scenarios {
   })
 }
 
-test "a log that's made from phones doesn't replace another" with scenarios {
-  with_files([("ann.csv", ann_calls_bob), ("bob.csv", export_headings)], () => {
-    expect run_command("{both} --print log -o night.csv").exit_code == 2
-    expect read_file("night.csv") == small_log
-  })
-}
-
 test "the address book names the numbers, and ignored columns name their files" with scenarios {
   ann = "time,direction,number,seconds,answered\n2026-12-31 23:50,out,0-2,15,no\n"
   book = "Name;Notes;Number\nAnn;;01\nBob;;02\n"
@@ -405,81 +261,6 @@ test "a number with a second name is a mistake on that line" with scenarios {
       exit_code: 1,
       stderr: "callers: book.csv: line 4: 07700-900123 already has a different name\n",
     }
-  })
-}
-
-test "nothing takes the place of an export or an address book" with scenarios {
-  (kept, noun) = each(
-    (ann_calls_bob, "export"),
-    ("\u{feff}Number;Duration;When;Direction;Note\r\nnot a row\r\n", "export"),
-    ("number,name\n01,Bob\n", "address book"),
-  )
-
-  options = each(
-    "",
-    "--print log",
-    "--seed 7 --print log",
-    "night.csv --print log",
-    "{both} --print log",
-    "{both} --print advice",
-    both,
-  )
-
-  with_files([("ann.csv", ann_calls_bob), ("bob.csv", export_headings)], () => {
-    write_file("kept.csv", kept)
-    outcome = run_command("{options} -o kept.csv")
-    expect outcome.exit_code == 2
-    expect outcome.stderr.ends_with("callers: --out would overwrite the {noun}\n")
-    expect read_file("kept.csv") == kept
-  })
-}
-
-test "an export is still there to be read after --phone was forgotten" with scenarios {
-  ann = export_headings + on_the_eve(["23:50,out,020 7946 0958,15"])
-  with_files([("ann.csv", ann)], () => {
-    expect run_command("--print log -o ann.csv")
-      == CommandResult { exit_code: 2, stderr: "callers: --out would overwrite the export\n" }
-    expect run_command("--phone Ann=ann.csv --print log") == CommandResult {
-      stdout: log_headings + on_the_eve(["23:50:00,Ann,020 7946 0958,15"]),
-      stderr: "callers: rows 1, calls 1, seen twice 0, other nights 0\n",
-    }
-  })
-}
-
-test "an invented log doesn't replace an export or a book that would also do as a log"
-    with scenarios {
-  (kept, noun) = each(
-    ("time,from,to,direction,number,seconds\n", "export"),
-    ("number,name,when,from,to\n", "address book"),
-  )
-
-  with_tool(() => {
-    write_file("kept.csv", kept)
-    expect run_command("--print log -o kept.csv")
-      == CommandResult { exit_code: 2, stderr: "callers: --out would overwrite the {noun}\n" }
-    expect read_file("kept.csv") == kept
-  })
-}
-
-test "a file that would do as a log or as an export is called a log, unless one is being invented"
-    with scenarios {
-  kept = "time,from,to,direction,number,seconds\n2026-12-31 23:50,Ann,Bob,out,Bob,15\n"
-  (options, noun) =
-    each(("--print log", "export"), ("--print advice", "log"), ("night.csv --print log", "log"))
-
-  with_tool(() => {
-    write_file("kept.csv", kept)
-    expect run_command("{options} -o kept.csv")
-      == CommandResult { exit_code: 2, stderr: "callers: --out would overwrite the {noun}\n" }
-    expect read_file("kept.csv") == kept
-  })
-}
-
-test "an export isn't replaced by the log that's made from it" with scenarios {
-  with_files([("ann.csv", ann_calls_bob)], () => {
-    outcome = run_command("--phone Ann=ann.csv --print log -o ann.csv")
-    expect outcome.exit_code == 2 and outcome.stdout == "" and outcome.stderr.contains("overwrite")
-    expect read_file("ann.csv") == ann_calls_bob
   })
 }
 
