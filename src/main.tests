@@ -27,6 +27,7 @@ pub fn with_files(files: [(Str, Str)], scene: fn()) {
 test "a log is read from a file or from standard input" with scenarios {
   with_tool(() => {
     expect run_command("night.csv --print advice").stdout.contains("Germinates at 11:52 p.m.")
+    expect run_command("night.csv --print log") == CommandResult { stdout: small_log }
     expect run_command("-", input: small_log) == run_command("night.csv")
   })
 }

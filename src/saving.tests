@@ -58,7 +58,7 @@ test "an empty file, a packet or advice is replaced" with scenarios {
 
 // Logs, exports and address books are kept, and the message says which it is.
 
-test "no packet or advice takes the place of a log, whatever was read" with scenarios {
+test "nothing takes the place of a log, whatever was read" with scenarios {
   kept = each(
     concat([small_log]),
     concat(["\u{feff}\r\n\"To\";Note;WHEN; From\r\nBob;;23:52;Ann\r\n"]),
@@ -67,35 +67,20 @@ test "no packet or advice takes the place of a log, whatever was read" with scen
     concat(["Lies dormant. Nobody rang anybody.,time,from,to\n,23:52,Ann,Bob\n"]),
   )
 
-  source = each("", "-", "night.csv")
-  product = each("packet", "advice")
-  with_tool(() => {
-    write_file("kept.csv", kept)
-    expect run_command("{source} --print {product} -o kept.csv", input: small_log)
-      == CommandResult { exit_code: 2, stderr: "callers: --out would overwrite the log\n" }
-    expect read_file_bytes("kept.csv") == kept
-  })
-}
+  (source, counts) = each(
+    ("", ""),
+    ("-", ""),
+    ("night.csv", ""),
+    (both, "callers: rows 1, calls 1, seen twice 0, other nights 0\n"),
+  )
 
-test "a log that's piped in isn't overwritten" with scenarios {
-  with_tool(() => {
-    expect run_command("- -o night.csv", input: small_log).exit_code == 2
-    expect read_file("night.csv") == small_log
-  })
-}
-
-test "a log isn't replaced by an invented one when the - is forgotten" with scenarios {
-  with_tool(() => {
-    expect run_command("--print log -o night.csv", input: small_log)
-      == CommandResult { exit_code: 2, stderr: "callers: --out would overwrite the log\n" }
-    expect run_command("night.csv --print log") == CommandResult { stdout: small_log }
-  })
-}
-
-test "a log that's made from phones doesn't replace another" with scenarios {
+  product = each(main.Product.all)
+  stderr = "{counts}callers: --out would overwrite the log\n"
   with_files([("ann.csv", ann_calls_bob), ("bob.csv", export_headings)], () => {
-    expect run_command("{both} --print log -o night.csv").exit_code == 2
-    expect read_file("night.csv") == small_log
+    write_file("kept.csv", kept)
+    expect run_command("{source} --print {product.name} -o kept.csv", input: small_log)
+      == CommandResult { exit_code: 2, stderr }
+    expect read_file_bytes("kept.csv") == kept
   })
 }
 
@@ -156,29 +141,16 @@ test "an export is still there to be read after --phone was forgotten" with scen
   })
 }
 
-test "an invented log doesn't replace an export or a book that would also do as a log"
-    with scenarios {
-  (kept, noun) = each(
+test "a file that would do as a log too is called one, except by an invented log" with scenarios {
+  (kept, other_noun) = each(
     ("time,from,to,direction,number,seconds\n", "export"),
+    ("time,from,to,direction,number,seconds\n2026-12-31 23:50,Ann,Bob,out,Bob,15\n", "export"),
     ("number,name,when,from,to\n", "address book"),
   )
 
-  with_tool(() => {
-    write_file("kept.csv", kept)
-    expect run_command("--print log -o kept.csv")
-      == CommandResult { exit_code: 2, stderr: "callers: --out would overwrite the {noun}\n" }
-    expect read_file("kept.csv") == kept
-  })
-}
-
-test "a file that would do as a log or as an export is called a log, unless one is being invented"
-    with scenarios {
-  kept = "time,from,to,direction,number,seconds\n2026-12-31 23:50,Ann,Bob,out,Bob,15\n"
   (options, noun) =
-    each(("--print log", "export"), ("--print advice", "log"), ("night.csv --print log", "log"))
-
-  with_tool(() => {
-    write_file("kept.csv", kept)
+    each(("--print log", other_noun), ("--print advice", "log"), ("night.csv --print log", "log"))
+  with_files([("kept.csv", kept)], () => {
     expect run_command("{options} -o kept.csv")
       == CommandResult { exit_code: 2, stderr: "callers: --out would overwrite the {noun}\n" }
     expect read_file("kept.csv") == kept
