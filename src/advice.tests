@@ -3,7 +3,7 @@ import ./samples { Resident, Row, night, night_of, written_out }
 
 fn advice_for(calls: Log) -> Text { as_text(advise(calls, botany.sow(calls.calls))) }
 
-test "a night with something of everything" {
+test "a night with something of everything gets every line of advice" {
   calls = night("""
     23:52,Tom,Aunt Ida,60
     23:54,Aunt Ida,Dr. Quill,20
@@ -97,7 +97,7 @@ test "a newest-first log keeps its chains" {
   ]
 }
 
-test "so it does over midnight, with each name as the file first spells it" {
+test "a newest-first log keeps its chains over midnight, and each name's first spelling" {
   calls = night("00:01,Di,Ed,20\n00:01,Cy,Di,15\n23:59,BOB,Cy,10\n23:59,Ann,Bob,30\n")
   expect advice_for(calls).lines() == [
     "Germinates at 11:59 p.m. Sown when Ann rang BOB.",
@@ -338,7 +338,7 @@ test "every word of the advice is true" (first: Row, others: List<Row>) {
   expect_true_advice([first] + others)
 }
 
-test "so it is on busier nights, with long chains and close counts" {
+test "the advice is true on busy nights, with long chains and close counts" {
   var rng = random.new(each(1..=150))
   people = Resident.all[rng.below(3)..4 + rng.below(4)]
   longest = [2, 600, 601, 7300][rng.below(4)]

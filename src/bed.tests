@@ -23,11 +23,11 @@ test "any log fits its bed, with one cord for each call and every name clear" (r
   expect_well_planted(night_of(rows))
 }
 
-test "so does an invented town" {
+test "an invented town fits its bed, with one cord for each call and every name clear" {
   expect_well_planted(log.read(town.invent_log(each(1..=6), each(25, 90, 300))))
 }
 
-test "so does a busy exchange, in every habit" {
+test "a busy exchange is combed and tied in every habit" {
   var rng = random.new(each(1..=4)), rows = ""
   people = each(4, 15, 60)
   for _ in 0..150 {

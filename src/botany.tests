@@ -20,7 +20,7 @@ test "the man who tried eleven times stands apart, even if he was rung and got t
   expect garden.offspring[0].is_empty() and garden.offspring[11] == [12]
 }
 
-test "what isn't asparagus" {
+test "answered calls, or fewer than six tries, aren't asparagus" {
   expect sow(night("23:51,A,B,9\n".repeat(6)).calls).seedlings.size == 6
   expect sow(night("23:51,A,B,0\n".repeat(5)).calls).spears.is_empty()
   expect sow(night("23:51,A,B,9\n23:51,B,A,9\n".repeat(11)).calls).spears.is_empty()

@@ -147,7 +147,7 @@ fn outcomes(text: Str) -> List<(Bool, Size?)> {
   read(text).calls.map(call => (call.is_answered, call.seconds))
 }
 
-test "whether a call was answered" {
+test "a call is answered by its answered column, or else by its seconds" {
   expect outcomes("time,from,to\n23:50,A,B\n") == [(true, none)]
   expect outcomes("time,from,to,seconds\n23:50,A,B,9\n23:51,A,B,0\n23:52,A,B,\n")
     == [(true, 9), (false, none), (false, none)]

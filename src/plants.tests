@@ -46,7 +46,7 @@ test "every call gets one cord, tied to its source's, and combed" (rows: List<Ro
   expect_well_grown(night_of(rows))
 }
 
-test "so it does in every family of seven calls" {
+test "every family of seven calls is tied and combed, with one cord for each" {
   // The digits of `shape` choose which earlier call each one sprouts from.
   for shape in 0..720 {
     var rows = "23:50,Ann,No. 0,60\n", digits = shape
