@@ -59,9 +59,17 @@ pub fn parse_length(text: Str) -> Size? {
   seconds
 }
 
-// Only stamps of the same form can be put in order.
-pub fn Stamp.has_form_of(self, other: Stamp) -> Bool {
-  (@date is none) == (other.date is none) and (@offset is none) == (other.offset is none)
+// Stamps can be put in order only if they have one form: all or none with a date, and all or none
+// with a zone. The first stamp that's checked sets the form.
+pub data FormCheck { first: Stamp? = none }
+
+pub fn FormCheck.accepts(edit self, at: Stamp) -> Bool {
+  first = @first else {
+    @first = at
+    return true
+  }
+
+  (at.date is none) == (first.date is none) and (at.offset is none) == (first.offset is none)
 }
 
 // A night runs from noon on its date up to the next noon, by the clock as it's written.

@@ -1,6 +1,6 @@
 // One phone's export: the calls that it made and got.
 import unicode
-import ./clock { Stamp }
+import ./clock { FormCheck, Stamp }
 import ./log { Person }
 import ./people { Label, People }
 import ./sheet { BadLog, Row, Sheet }
@@ -54,8 +54,8 @@ fn read_entry(row: Row, owner: Person, edit everyone: People) -> Entry {
 }
 
 // The rows come in the phone's own order, which is from the bottom if it lists the newest first.
-// `first` is the first time that was read from any phone.
-pub fn read(text: Str, owner: Person, edit everyone: People, edit first: Stamp?) -> Sheet<Entry> {
+// All the phones share one `form`.
+pub fn read(text: Str, owner: Person, edit everyone: People, edit form: FormCheck) -> Sheet<Entry> {
   // There's one row for each line that isn't blank, apart from the headings.
   claim if succeeds {
     result.rows.size == text.lines().count(line => not line.is_empty()) - 1
@@ -63,8 +63,7 @@ pub fn read(text: Str, owner: Person, edit everyone: People, edit first: Stamp?)
 
   var export = sheet.read(text, :export, row => {
     entry = read_entry(row, owner, edit everyone)
-    if first is none { first = entry.at }
-    if first is some(form) and not entry.at.has_form_of(form) {
+    if not form.accepts(entry.at) {
       fail BadLog { line: row.line, problem: "a zone has to be on every phone's rows or on none" }
     }
 

@@ -2,9 +2,9 @@ const headings = "time,direction,number,seconds\n"
 
 // Reads Ann's phone, and describes each row.
 fn described(text: Str) -> List<Text> {
-  var everyone = People([], []), first: Stamp? = none
+  var everyone = People([], []), form = FormCheck {}
   ann = everyone.meet(Label { printed: "Ann", key: "ann" })
-  read(text, ann, edit everyone, edit first).rows.map(entry => {
+  read(text, ann, edit everyone, edit form).rows.map(entry => {
     "{entry.time} {everyone.name(entry.caller)}>{everyone.name(entry.callee)} {entry.seconds}"
   })
 }

@@ -1,6 +1,6 @@
 // A night's calls, and how they're read from CSV.
 import unicode
-import ./clock { Stamp }
+import ./clock { FormCheck, Stamp }
 import ./sheet { BadLog, Column, Row }
 
 // A position in `Log.names`.
@@ -57,11 +57,10 @@ fn read_call(row: Row, edit directory: Directory) -> Call {
 }
 
 fn read_rows(text: Str) -> Log {
-  var directory = Directory {}, first: Stamp? = none
+  var directory = Directory {}, form = FormCheck {}
   file = sheet.read(text, :log, row => {
     call = read_call(row, edit directory)
-    if first is none { first = call.at }
-    if first is some(form) and not call.at.has_form_of(form) {
+    if not form.accepts(call.at) {
       fail BadLog { line: row.line, problem: "a date or a zone has to be on every row or on none" }
     }
 

@@ -2,7 +2,7 @@
 import csv
 import printf
 import time
-import ./clock { Stamp }
+import ./clock { FormCheck }
 import ./exports { Entry }
 import ./hiding
 import ./log { Person }
@@ -144,12 +144,12 @@ pub fn merge(phones: [Phone], book: File?, night: time.Date?, hides_numbers: Boo
     }
   }
 
-  var rows = List<Entry>(), first: Stamp? = none
+  var rows = List<Entry>(), form = FormCheck {}
   for at, phone in phones {
     rows.append(
       phone.export.read(
         edit notes,
-        text => exports.read(text, owners[at], edit everyone, edit first),
+        text => exports.read(text, owners[at], edit everyone, edit form),
       )
     )
   }
