@@ -60,28 +60,34 @@ type Failure =
   | would_overwrite(saving.Refusal)
   | write_failed(Text)
 
-// A file that an earlier phone has isn't read again, since a named pipe would wait forever.
-fn read_once(file: cli.File, earlier: [phones.Phone]) -> phones.File {
-  opened = io.open(file.path())
-  stat = opened.stat()
-  id = phones.FileId { device: stat.device, inode: stat.inode }
-  if earlier.first_where(phone => phone.export.id == id) is some(phone) { return phone.export }
-  phones.File { name: file.text(), id, bytes: opened.reader().read_all() }
+fn read_opened(file: cli.File, opened: io.File) -> phones.File {
+  phones.File { name: file.text(), bytes: opened.reader().read_all() }
 }
 
-fn load(file: cli.File, earlier: [phones.Phone]) -> phones.File {
-  read_once(file, earlier) catch io.Error(e) { fail Failure.read_failed("{e}") }
+fn load_family(options: Options) -> phones.Family {
+  var family = phones.Family()
+  for (owner, file) in options.phones {
+    // The id comes from the very file that's read, and not from a second look at its path.
+    opened = io.open(file.path())
+    stat = opened.stat()
+    id = phones.FileId { device: stat.device, inode: stat.inode }
+    family.add(owner, id, () => read_opened(file, opened))
+  }
+
+  family
+}
+
+fn load_book(options: Options) -> phones.File? {
+  file = try options.names
+  read_opened(file, io.open(file.path()))
 }
 
 // The packet and the advice are made by reading this log, so it gives the same ones as a LOG.
 fn log_from_phones(options: Options) -> Text {
-  var family = List<phones.Phone>()
-  for (owner, file) in options.phones {
-    export = load(file, family)
-    family.push(phones.Phone { owner, export })
+  (family, book) = (load_family(options), load_book(options)) catch io.Error(e) {
+    fail Failure.read_failed("{e}")
   }
 
-  book = options.names.map(file => load(file, []))
   merged = phones.merge(family, book, options.night, options.hide_numbers) catch e {
     fail Failure.bad_phones(e)
   }

@@ -13,8 +13,39 @@ import ./sheet { BadLog, Sheet }
 // This is the same by whatever path or link a file is reached.
 pub data FileId { device: Int, inode: Int }
 
-pub data File { name: Text, id: FileId, bytes: List<u8> }
-pub data Phone { owner: Label, export: File }
+pub data File { name: Text, bytes: List<u8> }
+data Phone { owner: Label, file_id: FileId, export: File }
+
+// The positions of two phones that have the same file.
+data Repeat { earlier: Size, later: Size }
+
+// The phones are in the order of their options. A repeat is only noted as they're added, since
+// other faults are to be reported before it.
+pub type Family { phones: List<Phone>, first_repeat: Repeat? }
+  claim if @first_repeat is none { have_separate_files(@phones) }
+
+spec fn have_separate_files(phones: [Phone]) -> Bool {
+  every at in 0..phones.size, earlier in 0..at { phones[earlier].file_id != phones[at].file_id }
+}
+
+pub fn Family.new() -> Family { Family { phones: [], first_repeat: none } }
+
+// A file that an earlier phone has isn't read again, since a named pipe would wait forever.
+pub fn Family.add<E>(edit self, owner: Label, file_id: FileId, read_export: fn() -> File fails E) {
+  claim if succeeds {
+    @phones.size == (old @phones).size + 1
+      and @phones[@phones.size - 1].file_id == file_id
+      and every at, phone in old @phones { @phones[at].file_id == phone.file_id }
+  }
+
+  if @phones.find_where(phone => phone.file_id == file_id) is some(earlier) {
+    if @first_repeat is none { @first_repeat = Repeat { earlier, later: @phones.size } }
+    @phones.push(Phone { ..@phones[earlier], owner })
+  } else {
+    export = read_export()
+    @phones.push(Phone { owner, file_id, export })
+  }
+}
 
 pub type Refusal = bad_file(Text, BadLog) | two_phones(Text) | same_file(Text, Text)
 
@@ -121,14 +152,11 @@ fn write_log(calls: [Entry], everyone: People) -> Text {
   text
 }
 
-pub fn merge(phones: [Phone], book: File?, night: time.Date?, hides_numbers: Bool) -> Merged {
+pub fn merge(family: Family, book: File?, night: time.Date?, hides_numbers: Bool) -> Merged {
   // One file is never read as two people's phones.
-  claim if succeeds {
-    every at in 0..phones.size, earlier in 0..at {
-      phones[earlier].export.id != phones[at].export.id
-    }
-  }
+  claim if succeeds { have_separate_files(family.phones) }
 
+  phones = family.phones
   var notes = List<Text>(), listings = List<Listing>()
   if book is some(file) { listings = file.read(edit notes, people.read_book) }
 
@@ -138,10 +166,9 @@ pub fn merge(phones: [Phone], book: File?, night: time.Date?, hides_numbers: Boo
     if owners[..at].has(owner) { fail Refusal.two_phones(everyone.name(owner)) }
   }
 
-  for at, phone in phones {
-    if phones[..at].find_where(earlier => earlier.export.id == phone.export.id) is some(earlier) {
-      fail Refusal.same_file(everyone.name(owners[earlier]), everyone.name(owners[at]))
-    }
+  if family.first_repeat is some(repeat) {
+    (first, second) = (owners[repeat.earlier], owners[repeat.later])
+    fail Refusal.same_file(everyone.name(first), everyone.name(second))
   }
 
   var rows = List<Entry>(), form = FormCheck {}
