@@ -60,6 +60,9 @@ type Failure =
   | would_overwrite(saving.Refusal)
   | write_failed(Text)
 
+// This doesn't use Stet's own logger, which would cut a long list of ignored columns short.
+fn tell_user(line: Str) { io.print_error("callers: {line}") }
+
 fn read_opened(file: cli.File, opened: io.File) -> phones.File {
   phones.File { name: file.text(), bytes: opened.reader().read_all() }
 }
@@ -92,7 +95,8 @@ fn log_from_phones(options: Options) -> Text {
     fail Failure.bad_phones(e)
   }
 
-  for note in merged.notes { io.print_error("callers: {note}") }
+  for warning in merged.warnings { tell_user(warning) }
+  tell_user(merged.counts)
   take merged.log
 }
 
@@ -114,9 +118,7 @@ fn town_name(options: Options) -> Text? {
 
 fn make(options: Options, text: Str) -> Text {
   night = log.read(text) catch e { fail Failure.bad_log(e) }
-
-  // `Log.line` would cut a long list of columns short.
-  for warning in night.warnings { io.print_error("callers: {warning}") }
+  for warning in night.warnings { tell_user(warning) }
   match options.print {
     :packet => packet.svg(night, town_name(options))
     :advice => advice.as_text(advice.advise(night, botany.sow(night.calls)))

@@ -49,8 +49,8 @@ pub fn Family.add<E>(edit self, owner: Label, file_id: FileId, read_export: fn()
 
 pub type Refusal = bad_file(Text, BadLog) | two_phones(Text) | same_file(Text, Text)
 
-// Each note is one line for standard error, and is safe to show on a terminal.
-pub data Merged { log: Text, notes: List<Text> }
+// Each warning, and `counts`, is one line for standard error, and is safe to show on a terminal.
+pub data Merged { log: Text, warnings: List<Text>, counts: Text }
 
 // Reads a file, and puts its name on its mistake or its warnings.
 fn File.read<T: Owned>(
@@ -64,8 +64,51 @@ fn File.read<T: Owned>(
   take file.rows
 }
 
+// Returns whose each phone is. No person and no file may come twice.
+fn Family.identify_owners(self, edit everyone: People) -> List<Person> {
+  claim if succeeds { have_separate_files(@phones) }
+
+  owners = @phones.map(phone => everyone.meet(phone.owner))
+  for at, owner in owners {
+    if owners[..at].has(owner) { fail Refusal.two_phones(everyone.name(owner)) }
+  }
+
+  if @first_repeat is some(repeat) {
+    (first, second) = (owners[repeat.earlier], owners[repeat.later])
+    fail Refusal.same_file(everyone.name(first), everyone.name(second))
+  }
+
+  owners
+}
+
+// Returns every phone's rows, in order of time. The sort is stable, so rows at the same time go by
+// their phones, and then by each phone's order.
+fn Family.read_exports(
+  self,
+  owners: [Person],
+  edit everyone: People,
+  edit warnings: List<Text>,
+) -> List<Entry> {
+  var rows = List<Entry>(), form = FormCheck {}
+  for at, phone in @phones {
+    rows.append(
+      phone.export.read(
+        edit warnings,
+        text => exports.read(text, owners[at], edit everyone, edit form),
+      )
+    )
+  }
+
+  rows.sort_by_int(row => row.order())
+  rows
+}
+
 // What became of the rows.
 data Sifted { calls: List<Entry> = [], seen_twice: Size = 0, other_nights: Size = 0 }
+
+fn Sifted.counts(self, rows: Int) -> Text {
+  "rows {rows}, calls {@calls.size}, seen twice {@seen_twice}, other nights {@other_nights}"
+}
 
 spec type Fate = cord | seen_twice | other_night
 
@@ -152,43 +195,18 @@ fn write_log(calls: [Entry], everyone: People) -> Text {
   text
 }
 
+// The steps are in the order in which their faults are reported.
 pub fn merge(family: Family, book: File?, night: time.Date?, hides_numbers: Bool) -> Merged {
   // One file is never read as two people's phones.
   claim if succeeds { have_separate_files(family.phones) }
 
-  phones = family.phones
-  var notes = List<Text>(), listings = List<Listing>()
-  if book is some(file) { listings = file.read(edit notes, people.read_book) }
+  var warnings = List<Text>(), listings = List<Listing>()
+  if book is some(file) { listings = file.read(edit warnings, people.read_book) }
 
-  var everyone = People(phones.map(phone => phone.owner), listings)
-  owners = phones.map(phone => everyone.meet(phone.owner))
-  for at, owner in owners {
-    if owners[..at].has(owner) { fail Refusal.two_phones(everyone.name(owner)) }
-  }
-
-  if family.first_repeat is some(repeat) {
-    (first, second) = (owners[repeat.earlier], owners[repeat.later])
-    fail Refusal.same_file(everyone.name(first), everyone.name(second))
-  }
-
-  var rows = List<Entry>(), form = FormCheck {}
-  for at, phone in phones {
-    rows.append(
-      phone.export.read(
-        edit notes,
-        text => exports.read(text, owners[at], edit everyone, edit form),
-      )
-    )
-  }
-
-  // The sort is stable, so rows at the same time go by their phones, and then by each phone's
-  // order.
-  rows.sort_by_int(row => row.order())
-  Sifted { calls, seen_twice, other_nights } = sift(rows, pairing.find_partners(rows), night)
-  notes.push(
-    "rows {rows.size}, calls {calls.size}, seen twice {seen_twice}, other nights {other_nights}"
-  )
-
-  if hides_numbers { hide_numbers(calls, edit everyone) }
-  Merged { log: write_log(calls, everyone), notes }
+  var everyone = People(family.phones.map(phone => phone.owner), listings)
+  owners = family.identify_owners(edit everyone)
+  rows = family.read_exports(owners, edit everyone, edit warnings)
+  sifted = sift(rows, pairing.find_partners(rows), night)
+  if hides_numbers { hide_numbers(sifted.calls, edit everyone) }
+  Merged { log: write_log(sifted.calls, everyone), warnings, counts: sifted.counts(rows.size) }
 }
