@@ -53,7 +53,8 @@ fn End.standoff(self, plant: Stalk, rows: Int) -> F64 {
 // A longer stem can lift a plant's leaves over its neighbor's, and let it stand closer.
 fn End.best_rows(self, plant: Stalk, thrift: F64, ceiling: Int) -> Int {
   lift = max(min(@last_rows, ceiling - plant.rows()) - bare_rows, 0)
-  choices = List.filled_by(9, step => plant.rows() + bare_rows + lift * step / 8)
+  shortest = plant.rows() + bare_rows
+  choices = stalk.rows_to_try(shortest, shortest + lift)
   choices.min_by(rows => @standoff(plant, rows) + thrift * stalk.depth_of(rows))
     else panic("there are nine choices")
 }

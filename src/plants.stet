@@ -8,7 +8,11 @@ import ./stalk { Sprig, Stalk, Sway }
 // A stalk with no more calls than this has all its flowers on the outside, and stays narrow.
 pub const most_one_sided = 3
 
+// The room that a spear's flesh and scales take, on each side of its cords.
 const spear_girth = 32.0
+
+// A spear's scales are spaced to fill about this many rows at most, until they can't be any closer.
+const spear_rows = 150
 
 // `sizes` counts each call and all that sprouted from it. `thrift` is as for `Stalk.add_branch`.
 pub type Nursery { night: read Log, garden: read Garden, sizes: List<Int>, thrift: F64 }
@@ -56,11 +60,17 @@ fn Nursery.add_branch(self, edit stem: Stalk, first: Size, side: Side, is_one_si
   stem.add_branch(branch, side, @thrift)
 }
 
+// These numbers are a matter of looks. A larger family sways in longer waves, and `first % 7` keeps
+// plants of one size from looking alike. A longer wave is wider too, up to a limit that saves room.
+fn Nursery.sway(self, first: Size, outward: Side) -> Sway {
+  quarter = 130.0 + 9.0 * F64(@sizes[first] + first % 7)
+  Sway { amplitude: outward.sign * min(0.11 * quarter, 60.0), quarter }
+}
+
 // Grows a call and all that sprouted from it, leaning toward `outward`. If `is_one_sided`, all its
 // flowers face that way.
 pub fn Nursery.grow(self, first: Size, outward: Side, is_one_sided: Bool) -> Stalk {
-  quarter = 130.0 + 9.0 * F64(@sizes[first] + first % 7)
-  var stem = Stalk.new(Sway { amplitude: outward.sign * min(0.11 * quarter, 60.0), quarter }, 0.0)
+  var stem = Stalk.new(@sway(first, outward), 0.0)
   line = @main_line(first)
   for at, id in reverse line {
     for child in reverse @garden.offspring[id] {
@@ -78,14 +88,14 @@ pub fn Nursery.grow(self, first: Size, outward: Side, is_one_sided: Bool) -> Sta
 
 // Grows a spear of asparagus, with the last try at its tip.
 pub fn Nursery.grow_spear(self, tries: [Size]) -> Stalk {
-  var stem = Stalk.new(Sway { amplitude: 0.0, quarter: 100_000.0 }, spear_girth)
+  var stem = Stalk.new(stalk.straight, spear_girth)
   first = @night.calls[tries[0]]
   stem.add_heading(
     @night.names[first.caller],
     "tried {before_figure(@night.names[first.callee])} {tries.size.with_commas()} times",
   )
 
-  widest_gap = max(150 / tries.size, 2)
+  widest_gap = max(spear_rows / tries.size, 2)
   for from_tip, id in tries.reversed() {
     side = stem.freer_side(:left)
     if @night.calls[id].is_answered {

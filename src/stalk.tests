@@ -17,6 +17,13 @@ test "flowers take turns on each side" {
   expect stalk_of(4, :right).cut(60).heads.map(head => head.side) == [:right, :left, :right, :left]
 }
 
+test "a flower's name and small print keep apart, and within the rows that are kept for them" {
+  grown = stalk_of(1, :right).cut(flower_rows)
+  (name, detail) = (grown.names[0].area(), grown.details[0].area())
+  expect 0.0 < name.top and name.bottom < detail.top and detail.bottom < depth_of(label_rows)
+  expect grown.heads[0].center.y + flower_radius < grown.heads[0].axil.y < depth_of(flower_rows)
+}
+
 test "however it's built, no cords cross and no name is covered" (steps: List<Step>) {
   var stalk = stalk_of(1, :left)
   for step in steps.first_items(12) {
