@@ -10,8 +10,11 @@ import ./stalk { Stalk }
 // x runs from 0 to `width`. The soil is at y = 0, and the highest tip is `height` above it.
 pub data Bed { growth: Growth, width: F64, height: F64 }
 
+// The least gap between two plants, and the extra gap that sets the asparagus apart.
 const spacing = 12.0
 const path_width = 70.0
+
+// Every plant has at least this much bare stem above the soil, and a spear has twice as much.
 const bare_rows = 7
 
 // How the plants are trained. Each number is the width that's worth spending to save a unit of
@@ -88,39 +91,51 @@ fn planting_order(nursery: Nursery, smallest_first: [Size], most_small: Int) -> 
   order
 }
 
-fn plant_with(night: Log, garden: Garden, habit: Habit) -> Bed {
-  nursery = Nursery(night, garden, habit.branching)
-  var left = End { inward: :right }, right = End { inward: :left }
-  for tries in garden.spears {
+// Each spear is fenced off, so that nothing stands over or under it, and then comes the path.
+fn End.plant_spears(edit self, nursery: Nursery, spears: [List<Size>]) {
+  if spears.is_empty() { return }
+  for tries in spears {
     spear = nursery.grow_spear(tries)
-    right.plant(spear, spear.rows() + 2 * bare_rows)
-    right.fence = right.depth()
+    @plant(spear, spear.rows() + 2 * bare_rows)
+    @fence = @depth()
   }
 
-  if not garden.spears.is_empty() {
-    right.fence += path_width
-    right.last_rows = 0
+  @fence += path_width
+  @last_rows = 0
+}
+
+// How the plants on either side of the centerpiece are kept. None is lifted above `ceiling` rows,
+// and one of up to `most_small` calls flowers on one side only.
+data Training { lifting: F64, ceiling: Int, most_small: Int }
+
+// A square of this many rows has about the area of one flower with its name.
+const rows_per_call = 22
+
+fn training_around(centerpiece: Stalk, its_calls: Int, all_calls: Int, habit: Habit) -> Training {
+  // The others keep below the centerpiece's top fifth, so that it stands out. But if the night is
+  // mostly small plants, they may be stacked as high as a square bed of all its calls would be.
+  ceiling = max(centerpiece.rows() * 4 / 5, rows_per_call * all_calls.isqrt())
+
+  // Plants that come near the centerpiece's size are never staked.
+  most_staked = if habit.is_staked { its_calls / 3 } else { 0 }
+  Training { lifting: habit.lifting, ceiling, most_small: max(plants.most_one_sided, most_staked) }
+}
+
+fn End.plant_share(edit self, nursery: Nursery, largest_first: [Size], training: Training) {
+  for id in planting_order(nursery, largest_first.reversed(), training.most_small) {
+    plant = nursery.grow(id, @inward.opposite(), nursery.size(id) <= training.most_small)
+    @plant(plant, @best_rows(plant, training.lifting, training.ceiling))
   }
+}
 
-  by_size = garden.seedlings.sorted_by(id => -nursery.size(id))
-  if by_size.first() is some(largest) {
-    centerpiece = nursery.grow(largest, :left, false)
-    ceiling = max(centerpiece.rows() * 4 / 5, 22 * night.calls.size.isqrt())
-    most_small =
-      max(plants.most_one_sided, if habit.is_staked { nursery.size(largest) / 3 } else { 0 })
-    for at, side in Side.all {
-      edit end = if side is :left { left } else { right }
-      share = List.filled_by((by_size.size - at) / 2, turn => by_size[1 + at + 2 * turn])
-      for id in planting_order(nursery, share.reversed(), most_small) {
-        plant = nursery.grow(id, side, nursery.size(id) <= most_small)
-        end.plant(plant, end.best_rows(plant, habit.lifting, ceiling))
-      }
-    }
+// To lift the centerpiece raises the whole packet, so it has to save more width than the others do.
+// It may go up to twice their ceiling.
+fn End.plant_centerpiece(edit self, take centerpiece: Stalk, training: Training) {
+  @plant(centerpiece, @best_rows(centerpiece, thrift: 1.0, ceiling: 2 * training.ceiling))
+}
 
-    // To lift this one would raise the whole packet, so it has to save more.
-    right.plant(centerpiece, right.best_rows(centerpiece, 1.0, 2 * ceiling))
-  }
-
+// Pushes the two ends together, until they're as close as they may be in some row.
+fn join_ends(take left: End, take right: End) -> Bed {
   rows = max(left.front.size, right.front.size)
   var width = 0.0
   for level in 0..rows {
@@ -132,9 +147,33 @@ fn plant_with(night: Log, garden: Garden, habit: Habit) -> Bed {
   Bed { growth: left.growth, width, height: stalk.depth_of(rows) }
 }
 
-// How large a packet the bed needs. Staked plants are stiff, so they have to save a good deal.
+fn every_other(ids: [Size], first: Int) -> List<Size> {
+  List.filled_by((ids.size - first + 1) / 2, turn => ids[first + 2 * turn])
+}
+
+fn plant_with(night: Log, garden: Garden, habit: Habit) -> Bed {
+  nursery = Nursery(night, garden, habit.branching)
+  var left = End { inward: :right }, right = End { inward: :left }
+  right.plant_spears(nursery, garden.spears)
+
+  by_size = garden.seedlings.sorted_by(id => -nursery.size(id))
+  if by_size.first() is some(largest) {
+    centerpiece = nursery.grow(largest, :left, false)
+    training = training_around(centerpiece, nursery.size(largest), night.calls.size, habit)
+    left.plant_share(nursery, every_other(by_size, first: 1), training)
+    right.plant_share(nursery, every_other(by_size, first: 2), training)
+    right.plant_centerpiece(centerpiece, training)
+  }
+
+  join_ends(left, right)
+}
+
+// How large a packet the bed needs. That goes mostly by its longer side, but both count for a
+// little, to choose between beds that are nearly as long.
 fn Bed.cost(self, habit: Habit) -> F64 {
-  (max(@width, @height) + 0.15 * (@width + @height)) * if habit.is_staked { 1.12 } else { 1.0 }
+  // Staked plants look stiff, so they have to save a good deal.
+  handicap = if habit.is_staked { 1.12 } else { 1.0 }
+  (max(@width, @height) + 0.15 * (@width + @height)) * handicap
 }
 
 // Tries each habit, and keeps the one that makes the smallest packet, where the names look largest.
