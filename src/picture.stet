@@ -15,8 +15,21 @@ import ./plants
 import ./roots { Board }
 import ./scenery
 
+// The room between the picture's edge and anything in it.
 const margin = 50.0
+
+// Even a night of one call has a picture and a bowl this wide, so that it still looks like a
+// packet.
 const least_width = 1100.0
+const least_bowl_width = 500.0
+
+// A tall picture is widened until its width is this share of its height, to keep the shape of a
+// packet. But it's never made more than `most_widening` times as wide as it needs to be.
+const width_per_height = 0.72
+const most_widening = 2.0
+
+// Over a low, wide bed, the sky's height is still this share of the picture's width.
+const least_sky_per_width = 0.45
 
 // The cords and the heads are both in the order of their calls, with none missing or repeated.
 pub data Picture { bed: Bed, board: Board, area: Area }
@@ -25,6 +38,19 @@ pub data Picture { bed: Bed, board: Board, area: Area }
     every id in 0..board.ends.size {
       bed.growth.cords[id].call == id and bed.growth.heads[id].call == id
     }
+
+// Half of the picture's width. The bed is centered, and `beside_bowl` is the room for the jacks'
+// names.
+fn half_width(night: Log, planted: Bed, beside_bowl: F64) -> F64 {
+  // Every cord has to surface inside the bowl.
+  farthest_crown = planted.growth.cords.map(cord => cord.end().at.x.abs()).max() else 0.0
+  half_bowl = max(farthest_crown + margin, least_bowl_width / 2.0)
+  needed = max(planted.width / 2.0 + margin, half_bowl + beside_bowl)
+
+  height = planted.height + roots.board_depth(night, needed - beside_bowl)
+  well_shaped = min(width_per_height * height / 2.0, most_widening * needed)
+  max(max(needed, least_width / 2.0), well_shaped)
+}
 
 // The picture grows to fit the night. Nothing in it is ever scaled down.
 pub fn compose(night: Log, garden: Garden) -> Picture {
@@ -35,14 +61,9 @@ pub fn compose(night: Log, garden: Garden) -> Picture {
 
   widest_name = night.names.map(name => roots.name_style.width(name)).max() else 0.0
   beside_bowl = roots.name_gap + widest_name + margin
-  farthest_crown = planted.growth.cords.map(cord => cord.end().at.x.abs()).max() else 0.0
-  needed = max(planted.width / 2.0 + margin, max(farthest_crown + margin, 250.0) + beside_bowl)
-
-  // A very tall picture is widened, within reason, to keep the shape of a packet.
-  height = planted.height + roots.build_board(night, needed - beside_bowl).depth
-  half = max(max(needed, least_width / 2.0), min(0.36 * height, 2.0 * needed))
+  half = half_width(night, planted, beside_bowl)
   board = roots.build_board(night, half - beside_bowl)
-  sky = max(planted.height + margin, 0.9 * half)
+  sky = max(planted.height + margin, least_sky_per_width * 2.0 * half)
   area = Area { left: -half, top: -sky, right: half, bottom: board.depth + margin }
   Picture { bed: planted, board, area }
 }

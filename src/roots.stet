@@ -13,8 +13,16 @@ pub const name_style = Style { face: :bold, size: 25.0 }
 // The room between the rim and a name.
 pub const name_gap = 30.0
 
+// The soil above the highest jack, where the cords gather on their way up.
 const topsoil = 120.0
+
+// From one of a jack's sockets to the one below it, and to the one beside it.
 const socket_pitch = 8.5
+const column_pitch = 11.0
+
+// However few the jacks, the bowl goes this far below the topsoil, so that there's room for a
+// tangle.
+const least_bowl_depth = 420.0
 
 // Each cord has a socket to itself at both ends. A jack is all of one person's, in order of time.
 pub data Jack { person: Person, sockets: List<Point>, name: Line }
@@ -23,7 +31,7 @@ pub data Jack { person: Person, sockets: List<Point>, name: Line }
 // call.
 pub data Board { half_width: F64, depth: F64, jacks: List<Jack>, ends: List<(Point, Point)> }
 
-// How far the rim is from the middle, as a share of the half width.
+// How far the rim is from the middle, as a share of the half width. It's 0.4 at the bottom.
 fn rim(y: F64, depth: F64) -> F64 {
   descent = max(y - topsoil, 0.0) / (depth - topsoil)
   (1.0 - 0.84 * descent * descent * descent).sqrt()
@@ -37,6 +45,8 @@ fn allot_berths(row_counts: [Int]) -> (List<Berth>, [F64; 2]) {
   var berths = List<Berth>(), used = [0.0, 0.0]
   for count in row_counts {
     side: Side = if used[0] <= used[1] { :left } else { :right }
+
+    // This leaves a gap between two plates, and is never too short for a name.
     height = max(F64(count) * socket_pitch + 16.0, 32.0)
     berths.push(Berth { side, top: used[Int(side)], height })
     used[Int(side)] += height
@@ -45,7 +55,11 @@ fn allot_berths(row_counts: [Int]) -> (List<Berth>, [F64; 2]) {
   (berths, used)
 }
 
-pub fn build_board(night: Log, half_width: F64) -> Board {
+// The room that the jacks need, whatever the bowl's width. `counts` has each person's number of
+// sockets, and `heights` has the height that each side's berths take.
+data Seating { counts: List<Int>, columns: Int, berths: List<Berth>, heights: [F64; 2] }
+
+fn Seating.new(night: Log) -> Seating {
   var counts = List.filled(night.names.size, 0)
   for call in night.calls {
     counts[call.caller] += 1
@@ -54,19 +68,32 @@ pub fn build_board(night: Log, half_width: F64) -> Board {
 
   // On a crowded night the sockets stand several abreast, so that the bowl isn't a well.
   columns = (night.calls.size / 60).isqrt().clamp(1, 8)
-  row_counts = counts.map(count => count.ceil_div(columns))
-  (berths, used) = allot_berths(row_counts)
-  depth = topsoil + max(max(used[0], used[1]), max(0.5 * half_width, 420.0))
+  (berths, heights) = allot_berths(counts.map(count => count.ceil_div(columns)))
+  Seating { counts, columns, berths, heights }
+}
 
+// A wide bowl is at least a quarter as deep as it's wide, so that it isn't a saucer.
+fn Seating.depth(self, half_width: F64) -> F64 {
+  topsoil + max(max(@heights[0], @heights[1]), max(0.5 * half_width, least_bowl_depth))
+}
+
+// How deep `build_board` would make it.
+pub fn board_depth(night: Log, half_width: F64) -> F64 { Seating(night).depth(half_width) }
+
+pub fn build_board(night: Log, half_width: F64) -> Board {
+  seating = Seating(night)
+  (columns, depth) = (seating.columns, seating.depth(half_width))
   var jacks = List<Jack>()
-  for person, berth in berths {
-    stretch = (depth - topsoil) / used[Int(berth.side)]
+  for person, berth in seating.berths {
+    stretch = (depth - topsoil) / seating.heights[Int(berth.side)]
     middle = topsoil + (berth.top + berth.height / 2.0) * stretch
-    sockets = List.filled_by(counts[person], at => {
-      y = middle + (F64(at / columns) - F64(row_counts[person] - 1) / 2.0) * socket_pitch
-      point(berth.side.sign * (half_width * rim(y, depth) - 11.0 * F64(at % columns)), y)
+    rows = seating.counts[person].ceil_div(columns)
+    sockets = List.filled_by(seating.counts[person], at => {
+      y = middle + (F64(at / columns) - F64(rows - 1) / 2.0) * socket_pitch
+      point(berth.side.sign * (half_width * rim(y, depth) - column_pitch * F64(at % columns)), y)
     })
 
+    // The name is centered on its jack, and clears the rim at its own top, where the bowl is wider.
     outside = berth.side.sign * (half_width * rim(middle - 18.0, depth) + name_gap)
     name = name_style.beside(night.names[person], point(outside, middle + 7.0), berth.side)
     jacks.push(Jack { person, sockets, name })
@@ -87,7 +114,8 @@ fn plug_in(night: Log, jacks: [Jack]) -> List<(Point, Point)> {
   ends
 }
 
-// A point in the ball, from its middle at `reach` 0 to its edge at 1.
+// A point in the ball, from its middle at `reach` 0 to its edge at 1. The ball's proportions keep
+// it inside the bowl, as roots.tests checks. The other numbers from here on only shape the tangle.
 fn Board.in_ball(self, angle: F64, reach: F64) -> Point {
   across = min(0.66 * @half_width, 0.9 * @depth)
   point(across * reach * angle.cos(), @depth * (0.54 + 0.42 * reach * angle.sin()))
