@@ -13,6 +13,9 @@ pub table Face | weight: Str | slant: Str | stretch: F64 {
 
 pub data Style { face: Face, size: F64 }
 
+// Everyone's name in the picture is set in this, above the soil and below it.
+pub const name_style = Style { face: :bold, size: 25.0 }
+
 // In ems, and close to Times.
 fn char_width(c: Char) -> F64 {
   match c {
@@ -96,4 +99,11 @@ pub fn Line.svg(self) -> Html {
     <text x="{number(@start.x)}" y="{number(@start.y)}" font-size="{number(@style.size)}" font-weight="{face.weight}" font-style="{face.slant}" textLength="{number(@style.width(@text))}" lengthAdjust="spacingAndGlyphs">{@text}</text>
 
     """
+}
+
+// Draws lines as one group, in one ink.
+pub fn inked(ink: Str, lines: [Line], class: Str? = none) -> Html {
+  texts = lines.map(line => line.svg())
+  if class is some(name) { return "<g class='{name}' fill='{ink}'>\n{texts}</g>\n" }
+  "<g fill='{ink}'>\n{texts}</g>\n"
 }

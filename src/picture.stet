@@ -9,7 +9,7 @@ import ./flowers { Species }
 import ./geometry { Area }
 import ./growth { Head }
 import ./inks
-import ./lettering { Line }
+import ./lettering { inked, name_style }
 import ./log { Call, Log }
 import ./plants
 import ./roots { Board }
@@ -59,7 +59,7 @@ pub fn compose(night: Log, garden: Garden) -> Picture {
   planted.growth.cords.sort_by_int(cord => cord.call)
   planted.growth.heads.sort_by_int(head => head.call)
 
-  widest_name = night.names.map(name => roots.name_style.width(name)).max() else 0.0
+  widest_name = night.names.map(name => name_style.width(name)).max() else 0.0
   beside_bowl = roots.name_gap + widest_name + margin
   half = half_width(night, planted, beside_bowl)
   board = roots.build_board(night, half - beside_bowl)
@@ -112,10 +112,6 @@ fn Picture.call(self, night: Log, id: Size, species: Species) -> Html {
   "<g class='call'><title>{caption(night, call)}</title>{cord}{tip(call, @bed.growth.heads[id], species)}</g>\n"
 }
 
-fn lines(class: Str, ink: Str, all: [Line]) -> Html {
-  "<g class='{class}' fill='{ink}'>\n{all.map(line => line.svg())}</g>\n"
-}
-
 fn Picture.growing_areas(self) -> List<Area> {
   grown = @bed.growth
   (grown.names + grown.details).map(line => line.area())
@@ -133,7 +129,7 @@ pub fn Picture.svg(self, night: Log, garden: Garden) -> Html {
     {scenery.soil(@area)}
     {@board.jacks.map(jack => cords.jack(jack))}{calls}
     <g class="twine" fill="none" stroke-linecap="round">{@bed.growth.ties.map(twine => flowers.tie(twine))}</g>
-    {lines("names", inks.cream, @bed.growth.names + @board.jacks.map(jack => jack.name))}
-    {lines("details", inks.paper, @bed.growth.details)}
+    {inked(inks.cream, @bed.growth.names + @board.jacks.map(jack => jack.name), class: "names")}
+    {inked(inks.paper, @bed.growth.details, class: "details")}
     """
 }

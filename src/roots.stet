@@ -5,10 +5,8 @@ import math { tau }
 import random
 import ./geometry { Point, Side, point }
 import ./growth { Knot }
-import ./lettering { Line, Style }
+import ./lettering { Line, name_style }
 import ./log { Log, Person }
-
-pub const name_style = Style { face: :bold, size: 25.0 }
 
 // The room between the rim and a name.
 pub const name_gap = 30.0

@@ -6,7 +6,7 @@
 import math { pi }
 import ./geometry { Point, Side, point }
 import ./growth { Cord, Growth, Head, Knot, Tie, flower_radius }
-import ./lettering { Style }
+import ./lettering { Style, name_style }
 
 // Outlines are kept to the nearest row.
 pub const row_height = 6.0
@@ -17,8 +17,7 @@ const lane_width = 4.0
 // The least gap between a branch and what's beside it.
 const branch_gap = 18.0
 
-pub const name_style = Style { face: :bold, size: 25.0 }
-pub const detail_style = Style { face: :italic, size: 17.0 }
+const detail_style = Style { face: :italic, size: 17.0 }
 
 // Where the small print goes, which is far enough below a name's baseline to clear its descenders.
 fn below_name(name_at: Point) -> Point { point(name_at.x, name_at.y + 21.0) }

@@ -4,7 +4,7 @@ import markup
 import ./advice { Advice }
 import ./geometry { number, point }
 import ./inks
-import ./lettering { Line, Style }
+import ./lettering { Line, Style, inked }
 import ./log { Log }
 
 pub const width = 2000.0
@@ -13,10 +13,6 @@ pub const border = 100.0
 const masthead: Html = embed "masthead.svg"
 
 pub data Panel { art: Html, height: F64 }
-
-fn inked(ink: Str, lines: [Line]) -> Html {
-  "<g fill='{ink}'>\n{lines.map(line => line.svg())}</g>\n"
-}
 
 fn roundel(x: F64, count: Int, one: Str, many: Str) -> Html {
   figure = count.with_commas()
