@@ -37,7 +37,7 @@ pub fn svg(night: Log, town: Str?) -> Text {
   key = wrapper.key()
 
   area = front.area
-  scale = (area.right - area.left) / (wrapper.width - 2.0 * wrapper.border)
+  scale = (area.right - area.left) / wrapper.inner_width
   soil_line = heading.height * scale - area.top
   directions_top = soil_line + area.bottom
   key_top = directions_top + directions.height * scale

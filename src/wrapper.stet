@@ -8,7 +8,11 @@ import ./lettering { Line, Style, inked }
 import ./log { Log }
 
 pub const width = 2000.0
-pub const border = 100.0
+const border = 100.0
+
+// The picture, the directions and the key all run from border to border.
+pub const inner_width = width - 2.0 * border
+const middle = width / 2.0
 
 const masthead: Html = embed "masthead.svg"
 
@@ -31,7 +35,7 @@ pub fn heading(night: Log, town: Str?) -> Panel {
   variety = if town is some(name) { ", var. ‘{name}’" } else { "" }
   rows = style.wrap("Althaea telephonica{variety}", width - 4.0 * border)
   lines = List.filled_by(rows.size, at => {
-    style.centered(rows[at], point(width / 2.0, 482.0 + 56.0 * F64(at)))
+    style.centered(rows[at], point(middle, 482.0 + 56.0 * F64(at)))
   })
 
   calls = roundel(190.0, night.calls.size, "CALL", "CALLS")
@@ -44,7 +48,8 @@ pub fn heading(night: Log, town: Str?) -> Panel {
 
 const remark_style = Style { face: :bold, size: 41.0 }
 const facts_style = Style { face: :italic, size: 29.0 }
-const column_width = 860.0
+const half_gutter = 40.0
+const column_width = inner_width / 2.0 - half_gutter
 
 // Sets a paragraph below `top`, and moves `top` past it.
 fn paragraph(style: Style, text: Str, x: F64, edit top: F64) -> List<Line> {
@@ -62,7 +67,7 @@ pub fn directions(all: [Advice]) -> Panel {
   for couple in all.chunks(2) {
     var bottom = top
     for column, line in couple {
-      x = if column == 0 { border + 10.0 } else { width / 2.0 + 40.0 }
+      x = if column == 0 { border + 10.0 } else { middle + half_gutter }
       var y = top
       remarks.append(paragraph(remark_style, line.remark, x, edit y))
       facts.append(paragraph(facts_style, line.facts, x, edit y))
@@ -72,10 +77,10 @@ pub fn directions(all: [Advice]) -> Panel {
     top = bottom + 22.0
   }
 
-  title =
-    Style { face: :bold, size: 38.0 }.centered("DIRECTIONS FOR GROWING", point(width / 2.0, 79.0))
+  title = Style { face: :bold, size: 38.0 }.centered("DIRECTIONS FOR GROWING", point(middle, 79.0))
+  (left, right) = (number(border), number(width - border))
   art: Html = """
-    <path d="M100 66H1900M100 73H1900M1000 130V{number(top - 10.0)}" stroke="{inks.green}" stroke-width="2"/>
+    <path d="M{left} 66H{right}M{left} 73H{right}M{number(middle)} 130V{number(top - 10.0)}" stroke="{inks.green}" stroke-width="2"/>
     <path d="M640 34H1360L1334 66L1360 98H640L666 66Z" fill="{inks.green}"/>
     {inked(inks.cream, [title])}<g class="advice">{inked(inks.red, remarks)}{inked(inks.black, facts)}</g>
     """
@@ -103,22 +108,32 @@ fn specimen(kind: Specimen) -> Html {
 pub fn key() -> Panel {
   guarantee = Style { face: :roman, size: 26.0 }.centered(
     "Each cord is one call: from the caller’s plug, through the jack that was rung, and up the stem of the call that the caller last received.",
-    point(width / 2.0, 156.0),
+    point(middle, 156.0),
   )
 
   art: Html = """
     <defs><g id="key-gilded"><use href="#glory"/><use href="#mallow" transform="scale(.78)"/></g><use id="key-leaf" href="#leaf" color="#86a468" transform="rotate(-40)scale(.8)translate(-54)"/></defs>
-    <rect x="100" width="1800" height="112" rx="16" fill="{inks.night}"/>
+    <rect x="{number(border)}" width="{number(inner_width)}" height="112" rx="16" fill="{inks.night}"/>
     {Specimen.all.map(kind => specimen(kind))}{inked(inks.black, [guarantee])}
     """
   Panel { art, height: 236.0 }
 }
 
+// A line around the paper, `inset` from its edges.
+fn ruled_line(paper_height: F64, inset: F64, radius: F64, ink: Str, thickness: F64) -> Html {
+  (across, down) = (width - 2.0 * inset, paper_height - 2.0 * inset)
+  """
+    <rect x="{number(inset)}" y="{number(inset)}" width="{number(across)}" height="{number(down)}" rx="{number(radius)}" stroke="{ink}" stroke-width="{number(thickness)}"/>
+    """
+}
+
 // The paper itself, with its ruled border and its freckles.
 pub fn paper(height: F64) -> Html {
+  outer = ruled_line(height, inset: 30.0, radius: 22.0, ink: inks.red, thickness: 13.0)
+  inner = ruled_line(height, inset: 47.0, radius: 10.0, ink: inks.green, thickness: 2.5)
   """
-    <rect width="2000" height="{number(height)}" fill="{inks.paper}"/><rect width="2000" height="{number(height)}" fill="url(#foxing)"/>
-    <g fill="none"><rect x="30" y="30" width="1940" height="{number(height - 60.0)}" rx="22" stroke="{inks.red}" stroke-width="13"/><rect x="47" y="47" width="1906" height="{number(height - 94.0)}" rx="10" stroke="{inks.green}" stroke-width="2.5"/></g>
+    <rect width="{number(width)}" height="{number(height)}" fill="{inks.paper}"/><rect width="{number(width)}" height="{number(height)}" fill="url(#foxing)"/>
+    <g fill="none">{outer}{inner}</g>
 
     """
 }
