@@ -5,11 +5,11 @@ The model knows who's who and when each call was before the files are written, s
 """
 import csv
 import io
-import os
 import random
-import subprocess
 from dataclasses import dataclass
 from datetime import date, datetime, time, timedelta
+
+from program import run
 
 NIGHT = date(2026, 12, 31)
 ZONES = {"Z": 0, "+00:00": 0, "-05:00": -300, "+13:30": 810}
@@ -137,13 +137,6 @@ def counts(*figures):
 def write(name, text):
     with open(name, "w", encoding="utf-8") as file:
         file.write(text)
-
-
-def run(*arguments, log=None):
-    done = subprocess.run([os.environ["PROGRAM"], *arguments], input=log, capture_output=True,
-                          encoding="utf-8", timeout=60)
-    assert done.returncode == 0, done.stderr
-    return done.stdout, done.stderr
 
 
 def check_family(seed):

@@ -1,24 +1,18 @@
 #!/usr/bin/env python3
 """Reads the built program's packets as a viewer would, and compares them with their logs."""
 import math
-import os
 import re
-import subprocess
 import xml.etree.ElementTree as tree
 from collections import defaultdict
 
 from nights import log_of, newest_first, random_log, read_log
+from program import run
 
 SVG = "{http://www.w3.org/2000/svg}"
 CELL = 200
 ROUNDING = 0.1  # Positions are written to a tenth of a unit.
 FLOWER_RADIUS = 31  # As it's drawn in flowers.svg.
 HOLLYHOCK_INKS = ["#d9687a", "#e88f98"]
-
-
-def run(*arguments, log=None):
-    return subprocess.run([os.environ["PROGRAM"], *arguments], input=log, check=True,
-                          stdout=subprocess.PIPE, encoding="utf-8").stdout
 
 
 def of_class(element, name):
@@ -209,7 +203,7 @@ def check_wrapper(packet, log, calls):
     for count, noun in [(len(calls), "CALL"), (len(people), "NAME")]:
         assert texts[texts.index(noun + "S" * (count != 1)) - 1] == f"{count:,}"
 
-    lines = run("-", "--print", "advice", log=log).splitlines()
+    lines = run("-", "--print", "advice", log=log).stdout.splitlines()
     printed = sorted(of_class(packet, "advice")[0].iter(f"{SVG}text"), key=lambda text: box(text)[1])
     for left, right, expected in [(100, 1000, lines[0::2]), (1000, 1901, lines[1::2])]:
         column = [text for text in printed if left < box(text)[0] < right]
@@ -306,7 +300,7 @@ def check_twine(picture, cords, most):
 
 
 def check(log, is_large=False):
-    packet, calls = tree.fromstring(run("-", log=log)), read_log(log)
+    packet, calls = tree.fromstring(run("-", log=log).stdout), read_log(log)
     [picture] = of_class(packet, "picture")
     names, details = (list(of_class(picture, kind)[0]) for kind in ("names", "details"))
     assert all(text.get("font-size") == "25" for text in names)
@@ -336,13 +330,13 @@ for seed in range(5):
     check(newest_first(random_log(seed)))
 
 for seed, calls in [(1, 0), (1, 1), (2, 9), (1, 72), (3, 72), (4, 400)]:
-    check(run("--seed", str(seed), "--calls", str(calls), "--print", "log"))
+    check(run("--seed", str(seed), "--calls", str(calls), "--print", "log").stdout)
 
 check(log_of(30, lambda n: f"{'<Zoë & Co> ' * (n % 9)}A,花子 {n % 4},{n % 3 * 9000}"))
 check(log_of(3, lambda n: f"{'Wolverhampton' * 9}{n},{'Wolverhampton' * 9}{n + 1},9"))
 check(log_of(40, lambda n: f"Finch,Lark,{n % 8 // 7}" if n % 2 else f"Lark,No. {n},60"))
 check(log_of(12, lambda n: f"Ann,Bob,{n % 2 * 60}"))
-check(run("--calls", "10000", "--print", "log"), is_large=True)
+check(run("--calls", "10000", "--print", "log").stdout, is_large=True)
 check(log_of(2000, lambda n: f"No. {n},No. {n + 1},9"), is_large=True)
 check(log_of(2000, lambda n: f"Hub,No. {n},9" if n else "Ann,Hub,9"), is_large=True)
 check(log_of(2000, lambda n: f"No. {n},Flat {n},9"), is_large=True)
