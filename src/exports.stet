@@ -3,11 +3,11 @@ import unicode
 import ./clock { FormCheck, Stamp }
 import ./log { Person }
 import ./people { Label, People }
-import ./sheet { BadLog, Row, Sheet }
+import ./sheet { Mistake, Row, Sheet }
 
 // A call as one phone saw it. `time` is `at` as a log is to give it, and `seconds` is 0 if nobody
 // answered.
-pub data Entry {
+pub data SeenCall {
   at: Stamp,
   time: Text,
   is_outgoing: Bool,
@@ -16,8 +16,8 @@ pub data Entry {
   seconds: Size,
 }
 
-// In milliseconds. Every entry has a date, so there's no opening time to count from.
-pub fn Entry.order(self) -> Int { @at.order(0) }
+// In milliseconds. Every row has a date, so there's no opening time to count from.
+pub fn SeenCall.order(self) -> Int { @at.order(0) }
 
 type Direction = outgoing | incoming | missed
 
@@ -34,16 +34,16 @@ fn read_other_party(row: Row) -> Label {
     else fail row.bad_cell(:number, "a number, or a name that can be printed")
 }
 
-fn read_entry(row: Row, owner: Person, edit everyone: People) -> Entry {
+fn read_call(row: Row, owner: Person, edit everyone: People) -> SeenCall {
   at = row.read_time()
-  date = at.date else fail BadLog { line: row.line, problem: "every row needs a date" }
+  date = at.date else fail Mistake { line: row.line, problem: "every row needs a date" }
   direction = direction_named(row.required_cell(:direction).lower_ascii())
     else fail row.bad_cell(:direction, "out, outgoing, in, incoming, missed or rejected")
   other = everyone.meet(read_other_party(row))
   seconds = row.read_seconds() else 0
 
   is_outgoing = direction is :outgoing
-  Entry {
+  SeenCall {
     at,
     time: "{date} {at.clock_time()}{clock.fraction_and_zone(row.required_cell(:time))}",
     is_outgoing,
@@ -55,21 +55,26 @@ fn read_entry(row: Row, owner: Person, edit everyone: People) -> Entry {
 
 // The rows come in the phone's own order, which is from the bottom if it lists the newest first.
 // All the phones share one `form`.
-pub fn read(text: Str, owner: Person, edit everyone: People, edit form: FormCheck) -> Sheet<Entry> {
+pub fn read(
+  text: Str,
+  owner: Person,
+  edit everyone: People,
+  edit form: FormCheck,
+) -> Sheet<SeenCall> {
   // There's one row for each line that isn't blank, apart from the headings.
   claim if succeeds {
     result.rows.size == text.lines().count(line => not line.is_empty()) - 1
   }
 
   var export = sheet.read(text, :export, row => {
-    entry = read_entry(row, owner, edit everyone)
-    if not form.accepts(entry.at) {
-      fail BadLog { line: row.line, problem: "a zone has to be on every phone's rows or on none" }
+    call = read_call(row, owner, edit everyone)
+    if not form.accepts(call.at) {
+      fail Mistake { line: row.line, problem: "a zone has to be on every phone's rows or on none" }
     }
 
-    entry
+    call
   })
 
-  if log.is_newest_first(export.rows.map(entry => entry.order())) { export.rows.reverse() }
+  if log.is_newest_first(export.rows.map(call => call.order())) { export.rows.reverse() }
   export
 }

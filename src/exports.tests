@@ -4,8 +4,8 @@ const headings = "time,direction,number,seconds\n"
 fn described(text: Str) -> List<Text> {
   var everyone = People([], []), form = FormCheck {}
   ann = everyone.meet(Label { printed: "Ann", key: "ann" })
-  read(text, ann, edit everyone, edit form).rows.map(entry => {
-    "{entry.time} {everyone.name(entry.caller)}>{everyone.name(entry.callee)} {entry.seconds}"
+  read(text, ann, edit everyone, edit form).rows.map(call => {
+    "{call.time} {everyone.name(call.caller)}>{everyone.name(call.callee)} {call.seconds}"
   })
 }
 
@@ -55,18 +55,18 @@ test "a bad row is reported by its line" {
     "2026-12-31 23:51,out,Bob",
   )
 
-  expect described("{headings}\n2026-12-31 23:50,out,Bob,1\n{row}\n") fails BadLog { line: 4, .. }
+  expect described("{headings}\n2026-12-31 23:50,out,Bob,1\n{row}\n") fails Mistake { line: 4, .. }
 }
 
-expect described("{headings}23:51,out,Bob,1\n") fails BadLog { line: 2, .. }
+expect described("{headings}23:51,out,Bob,1\n") fails Mistake { line: 2, .. }
 
 test "all four columns are needed, once each" {
   text = each("time,direction,number", "time,from,to,seconds", "time,direction,number,seconds,when")
-  expect described("{text}\n") fails BadLog { line: 1, .. }
+  expect described("{text}\n") fails Mistake { line: 1, .. }
 }
 
 test "a damaged export is read or refused" (position: u16, damage: Text) {
   whole = "{headings}2026-12-31T23:50:00.5Z,out,\"(0) 1\",1:02:03\n"
   at = Int(position) % whole.size
-  _ = described("{whole[..at]}{damage}{whole[at + 1..]}") catch BadLog(_) { return }
+  _ = described("{whole[..at]}{damage}{whole[at + 1..]}") catch Mistake(_) { return }
 }

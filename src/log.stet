@@ -1,7 +1,7 @@
 // A night's calls, and how they're read from CSV.
 import unicode
 import ./clock { FormCheck, Stamp }
-import ./sheet { BadLog, Column, Row }
+import ./sheet { Mistake, Column, Row }
 
 // A position in `Log.names`.
 pub type Person = Size
@@ -61,7 +61,7 @@ fn read_rows(text: Str) -> Log {
   file = sheet.read(text, :log, row => {
     call = read_call(row, edit directory)
     if not form.accepts(call.at) {
-      fail BadLog { line: row.line, problem: "a date or a zone has to be on every row or on none" }
+      fail Mistake { line: row.line, problem: "a date or a zone has to be on every row or on none" }
     }
 
     call

@@ -63,7 +63,7 @@ test "a date means the same in its own column as before the time" (times: List<(
 
 test "a date is never passed over or guessed at" {
   date = each("01/02/2027", "Friday", "2027-02-30", "")
-  expect read("date,time,from,to\n2026-12-31,23:50,A,B\n{date},00:10,B,C\n") fails BadLog {
+  expect read("date,time,from,to\n2026-12-31,23:50,A,B\n{date},00:10,B,C\n") fails Mistake {
     line: 3,
     ..,
   }
@@ -106,7 +106,7 @@ test "other columns change nothing, wherever they are" (extras: List<(Extra, u8)
 
 test "a column that's read may not be there twice, by either of its names" {
   again = each("time", "WHEN", "caller", "from", "to", "duration")
-  expect read("\ntime,from,to,seconds,{again}\n23:50,A,B,9,9\n") fails BadLog { line: 2, .. }
+  expect read("\ntime,from,to,seconds,{again}\n23:50,A,B,9,9\n") fails Mistake { line: 2, .. }
 }
 
 test "commas in a log's cells don't hide its semicolons" {
@@ -114,7 +114,7 @@ test "commas in a log's cells don't hide its semicolons" {
     == "Smith, J"
 
   row = "23:50;Smith, J;B\n"
-  expect read("time;from;to\n{row}23:51 Smith, J B\n{row}{row}") fails BadLog { line: 3, .. }
+  expect read("time;from;to\n{row}23:51 Smith, J B\n{row}{row}") fails Mistake { line: 3, .. }
 }
 
 type Marks = Int where 0 <= it <= 5
@@ -134,7 +134,7 @@ test "the separator is the one between the headings, whatever the cells hold" (
   expect callers(head + row.repeat(after)) == List.filled(before + after, name).join(" ")
 
   var line = 0
-  _ = read("{head}23:50 {name} B\n{row.repeat(after)}") catch BadLog(e) { line = e.line }
+  _ = read("{head}23:50 {name} B\n{row.repeat(after)}") catch Mistake(e) { line = e.line }
   expect line == 2 + before
 }
 
@@ -183,7 +183,7 @@ test "a bad row is reported by its line" {
     " ",
   )
 
-  expect read("time,caller,callee,seconds\n23:50,A,B,1\n{row}\n") fails BadLog { line: 3, .. }
+  expect read("time,caller,callee,seconds\n23:50,A,B,1\n{row}\n") fails Mistake { line: 3, .. }
 }
 
 // What a log may have before its bad row.
@@ -204,7 +204,7 @@ test "the line is right wherever the bad row is, even if it isn't UTF-8" (
     (before.map(filler => filler.text).join(""), after.map(filler => filler.text).join(""))
   bytes = concat(["time,caller,callee\n", head, bad_row, tail])
   var line = 0
-  _ = read(sheet.decode(bytes)) catch BadLog(e) { line = e.line }
+  _ = read(sheet.decode(bytes)) catch Mistake(e) { line = e.line }
   expect line == 2 + before.size
 }
 
@@ -238,31 +238,31 @@ test "each line is its own call, or the first with an odd quote is refused" (
 
   text = lines.join(ending) + each("", ending)
   var refused_at: Int? = none
-  _ = read(text) catch BadLog(e) { refused_at = e.line }
+  _ = read(text) catch Mistake(e) { refused_at = e.line }
   expect refused_at == bad_lines.first()
   if refused_at is none {
     expect callers(text) == List.filled_by(rows.size, row => "{row + 1}").join(" ")
   }
 }
 
-expect read("\n\ntime,caller\n") fails BadLog { line: 3, .. }
+expect read("\n\ntime,caller\n") fails Mistake { line: 3, .. }
 
-expect read("time,from,to\n2026-12-31 23:50,A,B\n2026-12-31 23:51Z,A,B\n") fails BadLog {
+expect read("time,from,to\n2026-12-31 23:50,A,B\n2026-12-31 23:51Z,A,B\n") fails Mistake {
   line: 3,
   ..,
 }
 
-expect read("time,from,to\n23:52,A,B\n23:51,,B\n23:50,A,B\n23:50,A,B\n") fails BadLog {
+expect read("time,from,to\n23:52,A,B\n23:51,,B\n23:50,A,B\n23:50,A,B\n") fails Mistake {
   line: 3,
   ..,
 }
 
-expect read("") fails BadLog { line: 1, .. }
-expect read("23:50,A,B\n") fails BadLog { line: 1, .. }
-expect read("time,from,to,answered\n23:50,A,B,maybe\n") fails BadLog { line: 2, .. }
+expect read("") fails Mistake { line: 1, .. }
+expect read("23:50,A,B\n") fails Mistake { line: 1, .. }
+expect read("time,from,to,answered\n23:50,A,B,maybe\n") fails Mistake { line: 2, .. }
 
 test "a damaged log is read or refused" (position: u16, damage: Text) {
   whole = "time,caller,callee,seconds\n2026-12-31T23:50:00Z,\"A, B\",C,12\n"
   at = Int(position) % whole.size
-  _ = read("{whole[..at]}{damage}{whole[at + 1..]}") catch BadLog(_) { return }
+  _ = read("{whole[..at]}{damage}{whole[at + 1..]}") catch Mistake(_) { return }
 }

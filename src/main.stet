@@ -54,7 +54,7 @@ pub type Product = packet | advice | log
 fn Options.is_invented(self) -> Bool { @log is none and @phones.is_empty() }
 
 type Failure =
-  | bad_log(sheet.BadLog)
+  | bad_log(sheet.Mistake)
   | bad_phones(phones.Refusal)
   | read_failed(Text)
   | would_overwrite(saving.Refusal)
@@ -156,8 +156,9 @@ fn main() -> u8 {
   options = cli.read<Options>("callers") catch e { return cli.report(e) }
   run(options) catch failure {
     return match failure {
-      :bad_log(bad) => report_error(1, "line {bad.line}: {bad.problem}")
-      :bad_phones(:bad_file(name, bad)) => report_error(1, "{name}: line {bad.line}: {bad.problem}")
+      :bad_log(mistake) => report_error(1, "line {mistake.line}: {mistake.problem}")
+      :bad_phones(:bad_file(name, mistake)) =>
+        report_error(1, "{name}: line {mistake.line}: {mistake.problem}")
       :bad_phones(:two_phones(name)) => report_error(2, "there's more than one --phone for {name}")
       :bad_phones(:same_file(first, second)) =>
         report_error(2, "{first} and {second} have the same file")

@@ -1,11 +1,11 @@
 // Finds the calls that were seen twice: on the caller's phone, and on the one that was rung.
-import ./exports { Entry }
+import ./exports { SeenCall }
 
 const window_ms = 60_000
 
 // Whether `made` is one person's outgoing row to another, and `got` is the other's incoming row
 // from them, at most 60 seconds before or after.
-pub spec fn are_one_call(made: Entry, got: Entry) -> Bool {
+pub spec fn are_one_call(made: SeenCall, got: SeenCall) -> Bool {
   made.is_outgoing
     and not got.is_outgoing
     and made.caller == got.caller
@@ -14,7 +14,7 @@ pub spec fn are_one_call(made: Entry, got: Entry) -> Bool {
 }
 
 // Each row is its partner's partner, so none pairs twice, and the two could be one call.
-pub spec fn are_sound(rows: [Entry], partners: [Size?]) -> Bool {
+pub spec fn are_sound(rows: [SeenCall], partners: [Size?]) -> Bool {
   partners.size == rows.size and every id in 0..rows.size {
     if partners[id] is some(other) {
       other < rows.size
@@ -25,7 +25,7 @@ pub spec fn are_sound(rows: [Entry], partners: [Size?]) -> Bool {
 }
 
 // Each person has one phone, so such rows are on the caller's and on the callee's.
-fn can_pair(a: Entry, b: Entry) -> Bool {
+fn can_pair(a: SeenCall, b: SeenCall) -> Bool {
   claim result == (are_one_call(a, b) or are_one_call(b, a))
 
   a.is_outgoing != b.is_outgoing
@@ -34,7 +34,7 @@ fn can_pair(a: Entry, b: Entry) -> Bool {
 }
 
 // Makes two rows a pair, if they can be one and both are free.
-fn join(rows: [Entry], edit partners: List<Size?>, a: Size, b: Size) -> Bool {
+fn join(rows: [SeenCall], edit partners: List<Size?>, a: Size, b: Size) -> Bool {
   if partners[a] is not none or partners[b] is not none or not can_pair(rows[a], rows[b]) {
     return false
   }
@@ -58,7 +58,7 @@ fn is_closer(a: Gap, b: Gap) -> Bool { (a.ms, a.left) < (b.ms, b.left) }
 // are neighbors, so even a flood of calls in one minute needs only a few gaps for each row.
 type Lineup { runs: List<Run> = [], gaps: Heap<Gap> = Heap() }
 
-fn Lineup.new(rows: [Entry]) -> Lineup {
+fn Lineup.new(rows: [SeenCall]) -> Lineup {
   keys = rows.map(row => (row.caller, row.callee, row.order(), row.is_outgoing))
   all: List<Size> = List.filled_by(rows.size, id => id)
   sorted = all.sorted_by(id => keys[id])
@@ -93,7 +93,7 @@ fn Lineup.take_first(edit self, at: Size) {
 
 // Returns each row's partner, taking the closest pairs first. Ties go to the earlier outgoing row,
 // and then to the earlier incoming row, so rows at the same time have to be in their phone's order.
-pub fn find_partners(rows: [Entry]) -> List<Size?> {
+pub fn find_partners(rows: [SeenCall]) -> List<Size?> {
   claim are_sound(rows, result)
 
   var partners = List.filled<Size?>(rows.size, none), lineup = Lineup(rows)

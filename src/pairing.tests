@@ -2,7 +2,7 @@ import time
 import ./clock { Stamp }
 
 // The ticket's rule, as slowly as it's written. Of two rows, the earlier has the lower position.
-fn model_partners(rows: [Entry], times: [Int]) -> List<Size?> {
+fn model_partners(rows: [SeenCall], times: [Int]) -> List<Size?> {
   var candidates = List<(Int, Size, Size)>()
   for out, made in rows {
     for into, got in rows {
@@ -24,19 +24,24 @@ fn model_partners(rows: [Entry], times: [Int]) -> List<Size?> {
   partners
 }
 
-fn entry(ms: Int, is_outgoing: Bool, caller: Size = 0, callee: Size = 1) -> Entry {
+fn seen_call(ms: Int, is_outgoing: Bool, caller: Size = 0, callee: Size = 1) -> SeenCall {
   at = Stamp { date: time.Date.of(2026, 12, 31), second: ms / 1000, ms: ms % 1000, offset: none }
-  Entry { at, time: "", is_outgoing, caller, callee, seconds: 0 }
+  SeenCall { at, time: "", is_outgoing, caller, callee, seconds: 0 }
 }
 
 test "a pair is at most 60 seconds apart, whichever phone's clock is ahead" {
   is_ahead = each(true, false)
-  expect find_partners([entry(0, is_ahead), entry(60_000, not is_ahead)]) == [1, 0]
-  expect find_partners([entry(0, is_ahead), entry(60_001, not is_ahead)]) == [none, none]
+  expect find_partners([seen_call(0, is_ahead), seen_call(60_000, not is_ahead)]) == [1, 0]
+  expect find_partners([seen_call(0, is_ahead), seen_call(60_001, not is_ahead)]) == [none, none]
 }
 
 test "the closest pair comes first, even if that leaves two rows too far apart" {
-  rows = [entry(0, true), entry(50_000, false), entry(60_000, true), entry(110_000, false)]
+  rows = [
+    seen_call(0, true),
+    seen_call(50_000, false),
+    seen_call(60_000, true),
+    seen_call(110_000, false),
+  ]
   expect find_partners(rows) == [none, 2, 1, none]
 }
 
@@ -47,11 +52,11 @@ data Drawn { wait: Wait, is_outgoing: Bool, line: (Bool, Bool)? }
 
 test "the pairs are the model's" (drawn: List<Drawn>) {
   unit = each(1, 15_000, 20_000, 30_001)
-  var rows = List<Entry>(), times = List<Int>(), now = 0
+  var rows = List<SeenCall>(), times = List<Int>(), now = 0
   for row in drawn.first_items(200) {
     now += row.wait * unit
     (from, to) = row.line else (false, true)
-    rows.push(entry(now, row.is_outgoing, if from { 1 } else { 0 }, if to { 1 } else { 0 }))
+    rows.push(seen_call(now, row.is_outgoing, if from { 1 } else { 0 }, if to { 1 } else { 0 }))
     times.push(now)
   }
 
@@ -60,10 +65,10 @@ test "the pairs are the model's" (drawn: List<Drawn>) {
 
 test "the pairs are the model's, for every six rows between two people" {
   for pattern in 0..6.pow(6) {
-    var rows = List<Entry>(), times = List<Int>(), now = 0, rest = pattern
+    var rows = List<SeenCall>(), times = List<Int>(), now = 0, rest = pattern
     for _ in 0..6 {
       now += rest % 3 * 20_000
-      rows.push(entry(now, rest % 6 < 3))
+      rows.push(seen_call(now, rest % 6 < 3))
       times.push(now)
       rest /= 6
     }

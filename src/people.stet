@@ -1,7 +1,7 @@
 // Who's who on the family's phones, where one person may go by a name or by a number.
 import unicode
 import ./log { Directory, Person }
-import ./sheet { BadLog, Sheet }
+import ./sheet { Mistake, Sheet }
 
 // A name or a number, as it's printed. Labels with the same key are the same person.
 pub data Label { printed: Text, key: Text }
@@ -57,7 +57,7 @@ pub fn read_book(text: Str) -> Sheet<Listing> {
     name = Label.parse(row.required_cell(:name))
       else fail row.bad_cell(:name, "a name that can be printed")
     if name_keys.get_or_insert(number.key, name.key) != name.key {
-      fail BadLog { line: row.line, problem: "{number} already has a different name" }
+      fail Mistake { line: row.line, problem: "{number} already has a different name" }
     }
 
     Listing { number: number.key, name }

@@ -53,10 +53,10 @@ test "a name in the book that's a number goes by its digits, and isn't looked up
 
 test "a bad row of the book is reported by its line" {
   row = each("0-1,Cy", "2,", ",Cy", "Cy,2", "2,\u{200b}", "2", "2,\"Cy")
-  expect book("01,Bob\n\n{row}\n") fails BadLog { line: 4, .. }
+  expect book("01,Bob\n\n{row}\n") fails Mistake { line: 4, .. }
 }
 
-expect read_book("name\n") fails BadLog {
+expect read_book("name\n") fails Mistake {
   line: 1,
   problem: "expected the headings number and name",
 }

@@ -3,12 +3,12 @@ import csv
 import printf
 import time
 import ./clock { FormCheck }
-import ./exports { Entry }
+import ./exports { SeenCall }
 import ./hiding
 import ./log { Person }
 import ./pairing
 import ./people { Label, Listing, People }
-import ./sheet { BadLog, Sheet }
+import ./sheet { Mistake, Sheet }
 
 // This is the same by whatever path or link a file is reached.
 pub data FileId { device: Int, inode: Int }
@@ -47,7 +47,7 @@ pub fn Family.add<E>(edit self, owner: Label, file_id: FileId, read_export: fn()
   }
 }
 
-pub type Refusal = bad_file(Text, BadLog) | two_phones(Text) | same_file(Text, Text)
+pub type Refusal = bad_file(Text, Mistake) | two_phones(Text) | same_file(Text, Text)
 
 // Each warning, and `counts`, is one line for standard error, and is safe to show on a terminal.
 pub data Merged { log: Text, warnings: List<Text>, counts: Text }
@@ -56,9 +56,9 @@ pub data Merged { log: Text, warnings: List<Text>, counts: Text }
 fn File.read<T: Owned>(
   self,
   edit warnings: List<Text>,
-  parse: fn(Str) -> Sheet<T> fails BadLog,
+  parse: fn(Str) -> Sheet<T> fails Mistake,
 ) -> List<T> {
-  file = parse(sheet.decode(@bytes)) catch bad { fail Refusal.bad_file(@name, bad) }
+  file = parse(sheet.decode(@bytes)) catch mistake { fail Refusal.bad_file(@name, mistake) }
   name = printf.replace_control_chars(@name)
   for warning in file.warnings { warnings.push("{name}: {warning}") }
   take file.rows
@@ -88,8 +88,8 @@ fn Family.read_exports(
   owners: [Person],
   edit everyone: People,
   edit warnings: List<Text>,
-) -> List<Entry> {
-  var rows = List<Entry>(), form = FormCheck {}
+) -> List<SeenCall> {
+  var rows = List<SeenCall>(), form = FormCheck {}
   for at, phone in @phones {
     rows.append(
       phone.export.read(
@@ -104,7 +104,7 @@ fn Family.read_exports(
 }
 
 // What became of the rows.
-data Sifted { calls: List<Entry> = [], seen_twice: Size = 0, other_nights: Size = 0 }
+data Sifted { calls: List<SeenCall> = [], seen_twice: Size = 0, other_nights: Size = 0 }
 
 fn Sifted.counts(self, rows: Int) -> Text {
   "rows {rows}, calls {@calls.size}, seen twice {@seen_twice}, other nights {@other_nights}"
@@ -112,7 +112,13 @@ fn Sifted.counts(self, rows: Int) -> Text {
 
 spec type Fate = cord | seen_twice | other_night
 
-spec fn has_fate(rows: [Entry], partners: [Size?], night: time.Date?, id: Int, fate: Fate) -> Bool {
+spec fn has_fate(
+  rows: [SeenCall],
+  partners: [Size?],
+  night: time.Date?,
+  id: Int,
+  fate: Fate,
+) -> Bool {
   row = rows.get(id) else return false
   is_dropped = row.is_outgoing and partners.get(id) is some(some(_))
   is_wanted = if night is some(date) { row.at.is_on_night_of(date) } else { true }
@@ -125,19 +131,19 @@ spec fn has_fate(rows: [Entry], partners: [Size?], night: time.Date?, id: Int, f
 
 // Those of the first `count` rows that have this fate, in order.
 spec fn with_fate(
-  rows: [Entry],
+  rows: [SeenCall],
   partners: [Size?],
   night: time.Date?,
   count: Int,
   fate: Fate,
-) -> [Entry] {
+) -> [SeenCall] {
   range_list(0, count)
     .filter(id => has_fate(rows, partners, night, id, fate))
     .filter_map(id => rows.get(id))
 }
 
 // A pair's incoming row is the one that's kept, since voicemail looks answered to the caller.
-fn sift(rows: [Entry], partners: [Size?], night: time.Date?) -> Sifted {
+fn sift(rows: [SeenCall], partners: [Size?], night: time.Date?) -> Sifted {
   proved require pairing.are_sound(rows, partners)
   claim result.calls.size + result.seen_twice + result.other_nights == rows.size
   claim result.calls == with_fate(rows, partners, night, rows.size, :cord)
@@ -172,7 +178,7 @@ fn sift(rows: [Entry], partners: [Size?], night: time.Date?) -> Sifted {
 }
 
 // Only the people in these calls are renamed, in the order in which the log first names them.
-fn hide_numbers(calls: [Entry], edit everyone: People) {
+fn hide_numbers(calls: [SeenCall], edit everyone: People) {
   var seen = Set<Person>()
   for call in calls { seen.extend([call.caller, call.callee]) }
   cast = seen.keys()
@@ -180,7 +186,7 @@ fn hide_numbers(calls: [Entry], edit everyone: People) {
   for at, person in cast { everyone.rename(person, shown[at]) }
 }
 
-fn write_log(calls: [Entry], everyone: People) -> Text {
+fn write_log(calls: [SeenCall], everyone: People) -> Text {
   var text = "time,caller,callee,seconds\n"
   for call in calls {
     cells: [Text; 4] = [

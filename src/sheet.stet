@@ -5,7 +5,8 @@ import time
 import unicode
 import ./clock { Stamp }
 
-pub data BadLog { line: Int, problem: Text }
+// What's wrong with a log, an export or an address book.
+pub data Mistake { line: Int, problem: Text }
 
 pub table Column | alias: Str? {
   time           | "when"
@@ -53,10 +54,10 @@ fn Kind.find_separator(self, text: Str) -> csv.Separator? {
 // what keeps one only if that's a redirected stream, or also begins as a packet or advice does.
 pub fn Kind.has_headings(self, text: Str) -> Bool { @find_separator(text) is not none }
 
-fn Kind.no_headings(self, line: Int) -> BadLog {
+fn Kind.no_headings(self, line: Int) -> Mistake {
   names = @needed.map(column => column.name)
   last = names.size - 1
-  BadLog { line, problem: "expected the headings {names[..last].join(", ")} and {names[last]}" }
+  Mistake { line, problem: "expected the headings {names[..last].join(", ")} and {names[last]}" }
 }
 
 fn Kind.read_headings(self, headings: [Text], line: Int) -> List<Column?> {
@@ -65,7 +66,7 @@ fn Kind.read_headings(self, headings: [Text], line: Int) -> List<Column?> {
   columns = headings.map(heading => @column_headed(heading))
   for column in Column.all {
     if columns.count(each => each == column) > 1 {
-      fail BadLog { line, problem: "there's more than one {column.name} column" }
+      fail Mistake { line, problem: "there's more than one {column.name} column" }
     }
   }
 
@@ -98,8 +99,8 @@ pub fn Row.required_cell(self, column: Column) -> Str {
   @cell(column) else panic("the heading was checked")
 }
 
-pub fn Row.bad_cell(self, column: Column, expected: Str) -> BadLog {
-  BadLog { line: @line, problem: "the {column.name} column needs {expected}" }
+pub fn Row.bad_cell(self, column: Column, expected: Str) -> Mistake {
+  Mistake { line: @line, problem: "the {column.name} column needs {expected}" }
 }
 
 // The date column is for a time that has no date of its own.
@@ -131,14 +132,14 @@ pub fn Row.read_seconds(self) -> Size? {
 fn split_cells(text: Str, line: Int, separator: csv.Separator) -> List<Text> {
   // Unlike `csv.reader`, this one doesn't pass over a byte-order mark in the middle of the file.
   var reader = csv.reader_with_blank_lines(text, separator)
-  _ = reader.next() catch e { fail BadLog { line, problem: "{e.kind.message()}" } }
+  _ = reader.next() catch e { fail Mistake { line, problem: "{e.kind.message()}" } }
   reader.row
 }
 
 // The rows are in the file's order. Each warning is one line, and is safe to show on a terminal.
 pub data Sheet<T> { rows: List<T>, warnings: List<Text> }
 
-pub fn read<T: Owned>(text: Str, kind: Kind, read_row: fn(Row) -> T fails BadLog) -> Sheet<T> {
+pub fn read<T: Owned>(text: Str, kind: Kind, read_row: fn(Row) -> T fails Mistake) -> Sheet<T> {
   // If no separator gives the headings, the guess only serves to say what's wrong with them.
   separator = kind.find_separator(text) else csv.guess_separator(text)
   lines = text.lines()
@@ -151,7 +152,7 @@ pub fn read<T: Owned>(text: Str, kind: Kind, read_row: fn(Row) -> T fails BadLog
     line = at + 1
     cells = split_cells(lines[at], line, separator)
     if cells.size != columns.size {
-      fail BadLog { line, problem: "{csv.ErrorKind.wrong_cell_count.message()}" }
+      fail Mistake { line, problem: "{csv.ErrorKind.wrong_cell_count.message()}" }
     }
 
     rows.push(read_row(Row { line, columns, cells }))
@@ -162,7 +163,7 @@ pub fn read<T: Owned>(text: Str, kind: Kind, read_row: fn(Row) -> T fails BadLog
 
 pub fn decode(bytes: [u8]) -> Str {
   if bytes.find_invalid_utf8() is some(at) {
-    fail BadLog {
+    fail Mistake {
       line: 1 + bytes[..at].count(byte => byte == '\n'),
       problem: "the text isn't UTF-8",
     }

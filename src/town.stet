@@ -29,7 +29,7 @@ const fixtures: List<Text> = ["Dr. Quill", "Mr. Finch", "Miss Lark"]
 const suitor_tries = 11
 
 // Times here are in seconds from midnight, so they're negative in the old year.
-data Entry { at: Int, caller: Size, callee: Size, seconds: Int }
+data InventedCall { at: Int, caller: Size, callee: Size, seconds: Int }
 
 // Someone is about to ring round, and `calls` calls will come of it. A greeting that `is_relay`
 // is mostly handed straight on.
@@ -42,7 +42,7 @@ type Exchange {
   rng: random.Rng,
   residents: List<Resident>,
   errands: Heap<Errand> = Heap(),
-  entries: List<Entry> = [],
+  plugged: List<InventedCall> = [],
 }
 
 fn is_earlier(a: Errand, b: Errand) -> Bool { a.at < b.at }
@@ -127,7 +127,7 @@ fn Exchange.plug(edit self, errand: Errand) {
   left = errand.calls - 1
   handed_on = if is_answered { @handed_on(errand, callee, left) } else { 0 }
   seconds = if is_answered { @talk_length(callee, left == 0) } else { 0 }
-  @entries.push(Entry { at: errand.at, caller: errand.caller, callee, seconds })
+  @plugged.push(InventedCall { at: errand.at, caller: errand.caller, callee, seconds })
 
   end = errand.at + seconds
   @residents[errand.caller].has_errand = false
@@ -168,7 +168,7 @@ fn Exchange.start_greetings(edit self, calls: Int) {
 fn Exchange.court(edit self) {
   var at = @rng.between(-300, -60)
   for _ in 0..suitor_tries {
-    @entries.push(Entry { at, caller: suitor, callee: beloved, seconds: 0 })
+    @plugged.push(InventedCall { at, caller: suitor, callee: beloved, seconds: 0 })
     at += @rng.between(60, 330)
   }
 }
@@ -184,13 +184,13 @@ pub fn invent_log(seed: Int, calls: Size) -> Text {
   residents = invent_residents(edit rng, 10 + min(calls * 2 / 5, calls.isqrt() * 5))
   var exchange = Exchange { rng, residents }
   if calls >= 2 * suitor_tries { exchange.court() }
-  exchange.start_greetings(calls - exchange.entries.size)
+  exchange.start_greetings(calls - exchange.plugged.size)
   while exchange.errands.pop(is_earlier) is some(errand) { exchange.plug(errand) }
 
   var text = "time,caller,callee,seconds\n"
-  for entry in exchange.entries.sorted_by(each => each.at) {
-    (caller, callee) = (exchange.residents[entry.caller], exchange.residents[entry.callee])
-    text.add("{timestamp(entry.at)},{caller.name},{callee.name},{entry.seconds}\n")
+  for call in exchange.plugged.sorted_by(each => each.at) {
+    (caller, callee) = (exchange.residents[call.caller], exchange.residents[call.callee])
+    text.add("{timestamp(call.at)},{caller.name},{callee.name},{call.seconds}\n")
   }
 
   text
