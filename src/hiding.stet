@@ -144,7 +144,7 @@ pub fn hide_numbers(names: [Text]) -> List<Text> {
 
 // Any numbers may be changed for others with the same last four digits, and any names of six digits
 // or more for other such names, and nobody could tell.
-pub proof fn gives_away_only_last_four(names: [Text], others: [Text]) {
+pub proof fn hidden_digits_make_no_difference(names: [Text], others: [Text]) {
   require names.size == others.size
   require every at in 0..names.size {
     names[at] == others[at]

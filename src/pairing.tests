@@ -1,7 +1,8 @@
 import time
 import ./clock { Stamp }
 
-// The ticket's rule, as slowly as it's written. Of two rows, the earlier has the lower position.
+// A slow model, which lists every possible pair and takes the closest first. Ties go to the earlier
+// outgoing row, and then to the earlier incoming row. The earlier of two has the lower position.
 fn model_partners(rows: [SeenCall], times: [Int]) -> List<Size?> {
   var candidates = List<(Int, Size, Size)>()
   for out, made in rows {

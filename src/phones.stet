@@ -178,7 +178,7 @@ fn sift(rows: [SeenCall], partners: [Size?], night: time.Date?) -> Sifted {
 }
 
 // Only the people in these calls are renamed, in the order in which the log first names them.
-fn hide_numbers(calls: [SeenCall], edit everyone: People) {
+fn rename_hidden_people(calls: [SeenCall], edit everyone: People) {
   var seen = Set<Person>()
   for call in calls { seen.extend([call.caller, call.callee]) }
   cast = seen.keys()
@@ -213,6 +213,6 @@ pub fn merge(family: Family, book: File?, night: time.Date?, hides_numbers: Bool
   owners = family.identify_owners(edit everyone)
   rows = family.read_exports(owners, edit everyone, edit warnings)
   sifted = sift(rows, pairing.find_partners(rows), night)
-  if hides_numbers { hide_numbers(sifted.calls, edit everyone) }
+  if hides_numbers { rename_hidden_people(sifted.calls, edit everyone) }
   Merged { log: write_log(sifted.calls, everyone), warnings, counts: sifted.counts(rows.size) }
 }
